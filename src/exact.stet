@@ -1,0 +1,107 @@
+// Vectors of whole numbers of any size, so that no answer depends on rounding or overflow.
+
+import big { Integer }
+
+pub data Vector { x: Integer, y: Integer, z: Integer }
+
+// The three edges of a box.
+pub data Basis { a: Vector, b: Vector, c: Vector }
+
+// What a Vector and a Basis stand for, in claims.
+pub spec data SpecVector { x: Int, y: Int, z: Int }
+pub spec data SpecBasis { a: SpecVector, b: SpecVector, c: SpecVector }
+
+pub spec fn SpecVector.plus(self, other: SpecVector) -> SpecVector {
+  SpecVector { x: @x + other.x, y: @y + other.y, z: @z + other.z }
+}
+
+pub spec fn SpecVector.times(self, factor: Int) -> SpecVector {
+  SpecVector { x: @x * factor, y: @y * factor, z: @z * factor }
+}
+
+pub spec fn SpecVector.dot(self, other: SpecVector) -> Int {
+  @x * other.x + @y * other.y + @z * other.z
+}
+
+pub spec fn SpecVector.length_squared(self) -> Int { @dot(self) }
+
+// The volume is negative if the edges are left-handed.
+pub spec fn SpecBasis.volume(self) -> Int {
+  @a.x * @b.y * @c.z
+    + @a.y * @b.z * @c.x
+    + @a.z * @b.x * @c.y
+    - @a.z * @b.y * @c.x
+    - @a.y * @b.x * @c.z
+    - @a.x * @b.z * @c.y
+}
+
+pub spec fn Vector.value(self) -> SpecVector {
+  SpecVector { x: @x.value(), y: @y.value(), z: @z.value() }
+}
+
+pub spec fn Basis.value(self) -> SpecBasis {
+  SpecBasis { a: @a.value(), b: @b.value(), c: @c.value() }
+}
+
+pub fn Vector.new(x: Int, y: Int, z: Int) -> Vector {
+  claim result.value() == SpecVector { x, y, z }
+
+  Vector { x: Integer.from_int(x), y: Integer.from_int(y), z: Integer.from_int(z) }
+}
+
+pub fn Vector.plus(self, other: Vector) -> Vector {
+  claim result.value() == @value().plus(other.value())
+
+  Vector { x: @x.add(other.x), y: @y.add(other.y), z: @z.add(other.z) }
+}
+
+pub fn Vector.times(self, factor: Integer) -> Vector {
+  claim result.value() == @value().times(factor.value())
+
+  Vector { x: @x.mul(factor), y: @y.mul(factor), z: @z.mul(factor) }
+}
+
+pub fn Vector.negated(self) -> Vector {
+  claim result.value() == @value().times(-1)
+
+  Vector { x: @x.neg(), y: @y.neg(), z: @z.neg() }
+}
+
+pub fn Vector.dot(self, other: Vector) -> Integer {
+  claim result.value() == @value().dot(other.value())
+
+  @x.mul(other.x).add(@y.mul(other.y)).add(@z.mul(other.z))
+}
+
+pub fn Vector.length_squared(self) -> Integer {
+  claim result.value() == @value().length_squared()
+
+  @dot(self)
+}
+
+pub fn Basis.volume(self) -> Integer {
+  claim result.value() == @value().volume()
+
+  @a.dot(Vector {
+    x: @b.y.mul(@c.z).sub(@b.z.mul(@c.y)),
+    y: @b.z.mul(@c.x).sub(@b.x.mul(@c.z)),
+    z: @b.x.mul(@c.y).sub(@b.y.mul(@c.x)),
+  })
+}
+
+// A box is flat if a right-angled one with edges as long would hold at least this many times its
+// volume. Rounding a flat box's edges to floats leaves that ratio above 2^51, so this has room for
+// edges that were rounded several times.
+const flat_ratio = 1 << 48
+
+pub fn Basis.is_flat(self) -> Bool {
+  spec edges = @value()
+  spec upright = edges.a.length_squared() * edges.b.length_squared() * edges.c.length_squared()
+
+  claim result == (edges.volume() * edges.volume() * (1 << 96) <= upright)
+  claim if edges.volume() == 0 { result }
+
+  magnified = @volume().mul_int(flat_ratio)
+  upright_squared = @a.length_squared().mul(@b.length_squared()).mul(@c.length_squared())
+  magnified.mul(magnified).compare(upright_squared) <= 0
+}
