@@ -35,6 +35,20 @@ pub spec fn SpecBasis.volume(self) -> Int {
     - @a.x * @b.z * @c.y
 }
 
+// How far a point moves when it's shifted this many times along each edge.
+pub spec fn SpecBasis.travel(self, shift: SpecVector) -> SpecVector {
+  @a.times(shift.x).plus(@b.times(shift.y)).plus(@c.times(shift.z))
+}
+
+// The shift that travels to `target`, times the volume, by Cramer's rule.
+pub spec fn SpecBasis.solve(self, target: SpecVector) -> SpecVector {
+  SpecVector {
+    x: SpecBasis { ..self, a: target }.volume(),
+    y: SpecBasis { ..self, b: target }.volume(),
+    z: SpecBasis { ..self, c: target }.volume(),
+  }
+}
+
 pub spec fn Vector.value(self) -> SpecVector {
   SpecVector { x: @x.value(), y: @y.value(), z: @z.value() }
 }
@@ -104,4 +118,37 @@ pub fn Basis.is_flat(self) -> Bool {
   magnified = @volume().mul_int(flat_ratio)
   upright_squared = @a.length_squared().mul(@b.length_squared()).mul(@c.length_squared())
   magnified.mul(magnified).compare(upright_squared) <= 0
+}
+
+pub proof fn travel_is_linear(edges: SpecBasis, shift: SpecVector, step: SpecVector, count: Int) {
+  claim edges.travel(shift.plus(step.times(count)))
+    == edges.travel(shift).plus(edges.travel(step).times(count))
+}
+
+pub proof fn shears_keep_volume(edges: SpecBasis, step: SpecVector, count: Int) {
+  spec a = edges.a
+  spec b = edges.b
+  spec c = edges.c
+
+  claim SpecBasis { a, b: b.plus(a.times(count)), c }.volume() == edges.volume()
+  claim if (SpecBasis { a, b, c: step }).volume() == 0 {
+    SpecBasis { a, b, c: c.plus(step.times(count)) }.volume() == edges.volume()
+  }
+
+  prove SpecBasis { a, b, c: c.plus(step.times(count)) }.volume()
+    == edges.volume() + count * SpecBasis { a, b, c: step }.volume()
+}
+
+pub proof fn travel_undoes_solve(edges: SpecBasis, target: SpecVector) {
+  claim edges.travel(edges.solve(target)) == target.times(edges.volume())
+}
+
+pub proof fn travels_compose(edges: SpecBasis, shifts: SpecBasis, counts: SpecVector) {
+  spec others = SpecBasis {
+    a: edges.travel(shifts.a),
+    b: edges.travel(shifts.b),
+    c: edges.travel(shifts.c),
+  }
+
+  claim others.travel(counts) == edges.travel(shifts.travel(counts))
 }
