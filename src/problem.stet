@@ -1,0 +1,13 @@
+// Why a call was refused.
+
+pub type Problem = flat | not_finite | too_far
+
+pub Problem is Shown {
+  fn text(self) -> Text {
+    match self {
+      :flat => "the box is flat"
+      :not_finite => "a coordinate is infinite or isn't a number"
+      :too_far => "a shift doesn't fit in an Int, or a coordinate in an F64"
+    }
+  }
+}

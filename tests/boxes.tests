@@ -1,0 +1,42 @@
+import math { pi }
+import skewbox { Displacement, PeriodicBox }
+
+test "flat boxes are refused" {
+  expect PeriodicBox([[0.0]]) fails :flat
+  expect PeriodicBox([[1.0, 2.0], [-3.0, -6.0]]) fails :flat
+  expect PeriodicBox([[1.0, 2.0], [0.0, 0.0]]) fails :flat
+  expect PeriodicBox([[1.0, 2.0, 3.0], [4.0, 5.0, 6.0], [7.0, 8.0, 9.0]]) fails :flat
+}
+
+test "boxes that only rounding keeps from being flat are refused" {
+  expect PeriodicBox([[0.1, 0.2, 0.3], [0.4, 0.5, 0.6], [0.7, 0.8, 0.9]]) fails :flat
+  expect PeriodicBox([[1.0, 0.0], [F64(pi).cos(), F64(pi).sin()]]) fails :flat
+}
+
+test "a box isn't flat for being small, large or thin" {
+  width: F64 = each(1e-300, 1.0, 1e300)
+  height: F64 = each(1e-300, 1.0, 1e300)
+  short = PeriodicBox([[width, 0.0], [0.0, height]]).short_edges()
+  expect short.map(edge => edge.length()) == [min(width, height), max(width, height)]
+}
+
+test "an edge that isn't finite is refused" {
+  bad = each(F64.nan(), F64.infinity(), -F64.infinity())
+  expect PeriodicBox([[1.0, 0.0], [bad, 1.0]]) fails :not_finite
+}
+
+test "short edges say how they're made from the given ones" {
+  expect PeriodicBox([[10.0, 0.0], [31.5, 2.0]]).short_edges() == [
+    Displacement { vector: [1.5, 2.0], shift: [-3, 1] },
+    Displacement { vector: [7.0, -4.0], shift: [7, -2] },
+  ]
+}
+
+test "a line's one edge is already short" {
+  expect PeriodicBox([[-2.5]]).short_edges() == [Displacement { vector: [-2.5], shift: [1] }]
+}
+
+test "a short edge whose shift doesn't fit in an Int is refused" {
+  box = PeriodicBox([[1e-30, 0.0], [1.0, 1.0]])
+  expect box.short_edges() fails :too_far
+}
