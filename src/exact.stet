@@ -35,6 +35,10 @@ pub spec fn SpecBasis.volume(self) -> Int {
     - @a.x * @b.z * @c.y
 }
 
+pub spec fn SpecBasis.times(self, factor: Int) -> SpecBasis {
+  SpecBasis { a: @a.times(factor), b: @b.times(factor), c: @c.times(factor) }
+}
+
 // How far a point moves when it's shifted this many times along each edge.
 pub spec fn SpecBasis.travel(self, shift: SpecVector) -> SpecVector {
   @a.times(shift.x).plus(@b.times(shift.y)).plus(@c.times(shift.z))

@@ -6,12 +6,14 @@ import ./exact { Basis }
 import ./floats
 import ./frame { Frame }
 import ./hop { Hop }
+import ./nearest { Superbase }
 import ./problem { Problem }
 
 // Its vectors count units of 2^-places.
-pub type Lattice { places: Size, edges: Basis, short: Frame }
+pub type Lattice { places: Size, edges: Basis, short: Frame, superbase: Superbase }
   claim @edges.value().volume() != 0
   claim @short.is_equivalent_to(@edges.value()) and frame.is_short(@short.edges())
+  claim @superbase.edges == @edges.value()
 
 pub fn Lattice.new(given: [[F64; 3]; 3]) -> Lattice {
   var places = 0
@@ -27,11 +29,23 @@ pub fn Lattice.new(given: [[F64; 3]; 3]) -> Lattice {
   }
 
   if edges.is_flat() { fail Problem.flat }
-  Lattice { places, edges, short: frame.shorten(edges) }
+  short = frame.shorten(edges)
+  Lattice { places, edges, short, superbase: Superbase(short, proof_only(edges.value())) }
 }
 
 pub fn Lattice.short_edges(self) -> [Displacement<3>; 3] {
   [rounded(@short.a, @places), rounded(@short.b, @places), rounded(@short.c, @places)]
+}
+
+pub fn Lattice.displacement(self, from: [F64; 3], to: [F64; 3]) -> Displacement<3> {
+  floats.check_finite(from)
+  floats.check_finite(to)
+
+  // The points may need finer units than the edges do.
+  places = max(@places, max(floats.places_for(from), floats.places_for(to)))
+  scale = Integer.from_int(1).shl(places - @places)
+  offset = floats.to_units(to, places).plus(floats.to_units(from, places).negated())
+  rounded(@superbase.magnified(scale).nearest_copy(offset), places)
 }
 
 fn rounded(found: Hop, places: Size) -> Displacement<3> {

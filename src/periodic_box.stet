@@ -22,6 +22,15 @@ pub fn PeriodicBox.short_edges(self) -> List<Displacement<n>> fails Problem {
     .map(edge => trimmed<n>(edge))
 }
 
+// Returns the way from `from` to the nearest copy of `to`. Neither has to be inside the box.
+//
+// If several copies are equally near, `to` itself is preferred. Swapping the points always gives
+// the opposite shift.
+pub fn PeriodicBox.displacement(self, from: [F64; n], to: [F64; n]) -> Displacement<n>
+    fails Problem {
+  trimmed<n>(@lattice.displacement(padded(from), padded(to)))
+}
+
 // A box with fewer than three edges gets more, at right angles to it, which no answer ever uses.
 // They're about its size, so that the floats in play stay in the same range.
 fn padded_edges<n>(edges: [[F64; n]; n]) -> [[F64; 3]; 3] {

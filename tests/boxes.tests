@@ -1,5 +1,6 @@
 import math { pi }
 import skewbox { Displacement, PeriodicBox }
+import ./model { Recipe, floats, squared, volume }
 
 test "flat boxes are refused" {
   expect PeriodicBox([[0.0]]) fails :flat
@@ -39,4 +40,19 @@ test "a line's one edge is already short" {
 test "a short edge whose shift doesn't fit in an Int is refused" {
   box = PeriodicBox([[1e-30, 0.0], [1.0, 1.0]])
   expect box.short_edges() fails :too_far
+}
+
+test "short edges are equivalent to the given ones, and none could be shorter" (recipe: Recipe) {
+  plain = recipe.model()
+  short = (plain.box() else return).short_edges()
+  vectors = short.map(edge => plain.copy_of([0; 3], edge.shift))
+  expect short.map(edge => edge.vector) == vectors.map(vector => floats(vector))
+  expect volume(short[0].shift, short[1].shift, short[2].shift).abs() == 1
+
+  // Anything shorter than an edge lies in the point, line or plane of those before it.
+  [a, b, c] = vectors else panic("a box has three edges")
+  axes = [[1, 0, 0], [0, 1, 0], [0, 0, 1]]
+  expect plain.copies_within([0; 3], squared(a)) == [[0, 0, 0]]
+  expect plain.copies_within([0; 3], squared(b)).all(v => axes.all(axis => volume(a, v, axis) == 0))
+  expect plain.copies_within([0; 3], squared(c)).all(v => volume(a, b, v) == 0)
 }

@@ -1,0 +1,75 @@
+import skewbox { Displacement, PeriodicBox }
+import ./model { Recipe, floats, minus, squared }
+
+test "the nearest copy is across a wall" {
+  expect PeriodicBox([[10.0]]).displacement([1.0], [29.5])
+    == Displacement { vector: [-1.5], shift: [-3] }
+}
+
+test "the nearest copy can be many boxes away, even when both points are in the box" {
+  box = PeriodicBox([[10.0, 0.0], [52.0, 1.0]])
+  expect box.displacement([0.0, 0.0], [31.0, 0.5]).length() == F64(1.25).sqrt()
+  expect box.displacement([0.0, 0.0], [31.5, 0.5])
+    == Displacement { vector: [-0.5, -0.5], shift: [2, -1] }
+}
+
+test "the shift leads to the copy, and none is nearer" (recipe: Recipe, p: [i16; 3], q: [i16; 3]) {
+  unit = F64(1.0).ldexp(each(-1_070, -3, 0, 900))
+  plain = recipe.model()
+  box = plain.box(unit) else return
+  from: [Int; 3] = [p[0], p[1], p[2]]
+  to: [Int; 3] = [q[0], q[1], q[2]]
+
+  found = box.displacement(floats(from, unit), floats(to, unit))
+  vector = minus(plain.copy_of(to, found.shift), from)
+  expect found.vector == floats(vector, unit)
+  expect plain.copies_within(minus(to, from), squared(vector)) == []
+
+  // Small whole numbers often tie, so this tries the rules for ties too.
+  expect box.displacement(floats(to, unit), floats(from, unit)).shift == minus([0; 3], found.shift)
+  if squared(vector) == squared(minus(to, from)) { expect found.shift == [0, 0, 0] }
+}
+
+test "a point that ties with its copies stays where it is" {
+  box = PeriodicBox([[2.0, 0.0, 0.0], [6.0, 2.0, 0.0], [4.0, -8.0, 2.0]])
+  corner: [F64; 3] = [each(-1.0, 1.0), each(-1.0, 1.0), each(-1.0, 0.0, 1.0)]
+  expect box.displacement([0.0; 3], corner).shift == [0, 0, 0]
+}
+
+test "the smallest float breaks a tie, though subtracting the points would lose it" {
+  box = PeriodicBox([[1.0, 0.0], [7.0, 1.0]])
+  speck = F64.from_bits(1)
+  expect box.displacement([speck, 0.0], [0.5, 0.0]).shift == [0, 0]
+  expect box.displacement([-speck, 0.0], [0.5, 0.0]).shift == [-1, 0]
+}
+
+test "a shift is exact beyond what a float can count" {
+  expect PeriodicBox([[3.0]]).displacement([0.0], [1e18])
+    == Displacement { vector: [1.0], shift: [-333_333_333_333_333_333] }
+}
+
+test "a shift is refused only when it doesn't fit in an Int" {
+  box = PeriodicBox([[1.0]])
+  limit = F64(1.0).ldexp(63)
+  expect box.displacement([0.0], [limit]).shift == [Int.min_value()]
+  expect box.displacement([limit], [1.0]).shift == [Int.max_value()]
+  expect box.displacement([limit], [0.0]) fails :too_far
+}
+
+test "points can be further apart than the largest float" {
+  expect PeriodicBox([[1e308]]).displacement([-1e308], [1e308])
+    == Displacement { vector: [0.0], shift: [-2] }
+}
+
+test "the search ends promptly in the thinnest box, from the furthest point" {
+  box = PeriodicBox([[1e-300, 2e-300, 0.0], [0.3, -0.1, 0.7], [3e299, 1e300, -2e299]])
+  expect box.displacement([5e-324, 0.0, 0.0], [1e308, -1e308, 1e307]) fails :too_far
+}
+
+test "a point that isn't finite is refused" {
+  box = PeriodicBox([[1.0, 0.0], [0.0, 1.0]])
+  bad = [0.0, each(F64.nan(), F64.infinity(), -F64.infinity())]
+  expect box.displacement(bad, [0.0, 0.0]) fails :not_finite
+  expect box.displacement([0.0, 0.0], bad) fails :not_finite
+  expect box.displacement(bad, bad) fails :not_finite
+}
