@@ -156,3 +156,7 @@ pub proof fn travels_compose(edges: SpecBasis, shifts: SpecBasis, counts: SpecVe
 
   claim others.travel(counts) == edges.travel(shifts.travel(counts))
 }
+
+pub proof fn travel_scales(edges: SpecBasis, shift: SpecVector, scale: Int) {
+  claim edges.times(scale).travel(shift) == edges.travel(shift).times(scale)
+}

@@ -12,6 +12,12 @@ pub spec fn Hop.is_repeat_of(self, edges: SpecBasis) -> Bool {
   @vector.value() == edges.travel(@shift.value())
 }
 
+// Whether this hop leads to the copy that its shift names, of a point that's `offset` away.
+pub spec fn Hop.is_copy_of(self, offset: SpecVector, edges: SpecBasis) -> Bool {
+  opaque
+  @vector.value() == offset.plus(edges.travel(@shift.value()))
+}
+
 // Whether neither adding nor subtracting the step would make the vector shorter.
 pub spec fn is_settled(vector: SpecVector, step: SpecVector) -> Bool {
   -step.length_squared() <= 2 * vector.dot(step) <= step.length_squared()
@@ -46,7 +52,29 @@ pub fn Hop.after_steps(self, count: Integer, step: Hop) -> Hop {
     exact.travel_is_linear(edges, @shift.value(), step.shift.value(), count.value())
   }
 
+  claim every edges: SpecBasis {
+    every offset: SpecVector {
+      if @is_copy_of(offset, edges) and step.is_repeat_of(edges) {
+        result.is_copy_of(offset, edges)
+      }
+    }
+  } by {
+    exact.travel_is_linear(edges, @shift.value(), step.shift.value(), count.value())
+  }
+
   @plus(Hop { vector: step.vector.times(count), shift: step.shift.times(count) })
+}
+
+pub fn Hop.magnified(self, scale: Integer) -> Hop {
+  claim result.vector.value() == @vector.value().times(scale.value())
+  claim result.shift.value() == @shift.value()
+  claim every edges: SpecBasis {
+    if @is_repeat_of(edges) { result.is_repeat_of(edges.times(scale.value())) }
+  } by {
+    exact.travel_scales(edges, @shift.value(), scale.value())
+  }
+
+  Hop { vector: @vector.times(scale), shift: @shift }
 }
 
 // Returns the number of steps that makes this hop shortest, or none if no steps shorten it. A tie

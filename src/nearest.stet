@@ -7,35 +7,101 @@
 import big { Integer }
 import ./exact { SpecBasis, SpecVector, Vector }
 import ./frame { Frame }
-import ./hop { Hop }
+import ./hop { Hop, is_settled }
+
+part proofs/nearest
 
 // `edges` are the user's. The fourth vector is worked out when it's needed.
 pub type Superbase { frame: Frame, pub readonly edges: ProofOnly<SpecBasis> }
+  claim @frame.is_equivalent_to(@edges) and is_obtuse(@frame.edges())
+
+spec fn fourth(edges: SpecBasis) -> SpecVector { edges.a.plus(edges.b).plus(edges.c).times(-1) }
+
+spec fn is_obtuse(edges: SpecBasis) -> Bool {
+  SpecBasis { a, b, c } = edges
+  d = fourth(edges)
+  a.dot(b) <= 0
+    and a.dot(c) <= 0
+    and b.dot(c) <= 0
+    and a.dot(d) <= 0
+    and b.dot(d) <= 0
+    and c.dot(d) <= 0
+}
+
+spec fn no_step_helps(vector: SpecVector, edges: SpecBasis) -> Bool {
+  SpecBasis { a, b, c } = edges
+  is_settled(vector, a)
+    and is_settled(vector, b)
+    and is_settled(vector, c)
+    and is_settled(vector, a.plus(b))
+    and is_settled(vector, a.plus(c))
+    and is_settled(vector, b.plus(c))
+    and is_settled(vector, a.plus(b).plus(c))
+}
+
+// Each of Selling's steps makes this smaller.
+spec fn spread(edges: SpecBasis) -> Int {
+  opaque
+
+  claim result >= 0
+
+  edges.a.length_squared()
+    + edges.b.length_squared()
+    + edges.c.length_squared()
+    + fourth(edges).length_squared()
+}
 
 // Any equivalent frame would do, but a short one takes only a few passes.
 pub fn Superbase.new(short: Frame, edges: ProofOnly<SpecBasis>) -> Superbase {
+  proved require short.is_equivalent_to(edges)
   claim result.edges == edges
+  claim terminates
 
   var current = copy short
-  while less_acute(current) is some(next) { current = next }
+  while less_acute(current, edges) is some(next) {
+    invariant current.is_equivalent_to(edges)
+    decreases spread(current.edges())
+
+    current = next
+  }
+
   Superbase { frame: current, edges }
 }
 
 // Makes one of Selling's steps, or returns none if the superbase is obtuse.
-fn less_acute(current: Frame) -> Frame? {
+fn less_acute(current: Frame, edges: ProofOnly<SpecBasis>) -> Frame? {
+  proved require current.is_equivalent_to(edges)
+  claim if result is some(next) {
+    next.is_equivalent_to(edges) and spread(next.edges()) < spread(current.edges())
+  } else {
+    is_obtuse(current.edges())
+  }
+
+  // Any three of the four vectors are a frame, so each pair can have a turn as a and b.
   Frame { a, b, c } = current
   d = a.plus(b).plus(c).negated()
-  flipped(a, b, c)
-    else flipped(b, c, a)
-    else flipped(c, a, b)
-    else flipped(a, d, b)
-    else flipped(b, d, c)
-    else flipped(c, d, a)
+  proof reorderings(current.edges())
+  proof reorderings(current.shifts())
+  flipped(current, edges)
+    else flipped(Frame { a: c, b: a, c: b }, edges)
+    else flipped(Frame { a: b, b: c, c: a }, edges)
+    else flipped(Frame { a, b: d, c: b }, edges)
+    else flipped(Frame { a: b, b: d, c }, edges)
+    else flipped(Frame { a: c, b: d, c: a }, edges)
 }
 
-// Turns `a` around if it's at an acute angle to `b`, and adds it to the other two vectors.
-fn flipped(a: Hop, b: Hop, c: Hop) -> Frame? {
-  if a.vector.dot(b.vector).sign() <= 0 { return none }
+// If a and b meet at an acute angle, turns a around, and adds it to c and so to the fourth vector.
+fn flipped(current: Frame, edges: ProofOnly<SpecBasis>) -> Frame? {
+  proved require current.is_equivalent_to(edges)
+  claim if result is some(next) {
+    next.is_equivalent_to(edges) and spread(next.edges()) < spread(current.edges())
+  } else {
+    current.edges().a.dot(current.edges().b) <= 0
+  }
+
+  Frame { a, b, c } = current
+  if a.vector.dot(b.vector).compare(Integer.from_int(0)) <= 0 { return none }
+  proof flipping_lessens_spread(current.edges())
   Frame { a: a.negated(), b, c: c.plus(a) }
 }
 
@@ -44,29 +110,76 @@ pub fn Superbase.magnified(self, scale: Integer) -> Superbase {
   claim result.edges == @edges.times(scale.value())
 
   Frame { a, b, c } = @frame
-  larger = Frame {
-    a: Hop { ..a, vector: a.vector.times(scale) },
-    b: Hop { ..b, vector: b.vector.times(scale) },
-    c: Hop { ..c, vector: c.vector.times(scale) },
-  }
-
+  larger = Frame { a: a.magnified(scale), b: b.magnified(scale), c: c.magnified(scale) }
+  prove larger.edges() == @frame.edges().times(scale.value())
+  proof scaling_keeps_obtuse(@frame.edges(), scale.value())
   Superbase { frame: larger, edges: proof_only(@edges.times(scale.value())) }
 }
 
 // Returns the hop to the nearest copy of a point that's `offset` away.
 pub fn Superbase.nearest_copy(self, offset: Vector) -> Hop {
-  Frame { a, b, c } = @frame
-  steps = [a, b, c, a.plus(b), a.plus(c), b.plus(c), a.plus(b).plus(c)]
+  // The shift leads exactly to the copy, and no other shift leads to a nearer one.
+  claim result.vector.value() == offset.value().plus(@edges.travel(result.shift.value()))
+  claim every other: SpecVector {
+    result.vector.value().length_squared()
+      <= offset.value().plus(@edges.travel(other)).length_squared()
+  } by {
+    no_copy_is_nearer(@frame, @edges, offset.value(), result, other)
+  }
+
+  claim terminates
+
+  steps = @steps()
   var best = Hop { vector: offset, shift: Vector(0, 0, 0) }
-  while sweep(edit best, steps) {}
-  best
+  loop {
+    invariant best.is_copy_of(offset.value(), @edges)
+    decreases best.vector.value().length_squared()
+
+    if not sweep(edit best, steps, proof_only(offset.value()), @edges) { return best }
+  }
+}
+
+// Returns the seven steps. They and their opposites lead to all of a point's neighboring copies.
+pub fn Superbase.steps(self) -> [Hop; 7] {
+  claim every step in result { step.is_repeat_of(@edges) }
+  claim every vector: SpecVector {
+    if every step in result { is_settled(vector, step.vector.value()) } {
+      no_step_helps(vector, @frame.edges())
+    }
+  }
+
+  Frame { a, b, c } = @frame
+  [a, b, c, a.plus(b), a.plus(c), b.plus(c), a.plus(b).plus(c)]
 }
 
 // Goes as far along each step as helps, and returns whether it moved. Starting over after each move
 // instead could zigzag between two long steps for ages, in a thin box.
-fn sweep(edit best: Hop, steps: [Hop]) -> Bool {
+fn sweep(
+  edit best: Hop,
+  steps: [Hop],
+  offset: ProofOnly<SpecVector>,
+  edges: ProofOnly<SpecBasis>,
+) -> Bool {
+  proved require best.is_copy_of(offset, edges)
+  proved require every step in steps { step.is_repeat_of(edges) }
+  spec start = old best.vector.value()
+  claim best.is_copy_of(offset, edges)
+  claim if result {
+    best.vector.value().length_squared() < start.length_squared()
+  } else {
+    every step in steps { is_settled(best.vector.value(), step.vector.value()) }
+  }
+
   var has_moved = false
-  for step in steps {
+  for at, step in steps {
+    invariant best.is_copy_of(offset, edges)
+    invariant if has_moved {
+      best.vector.value().length_squared() < start.length_squared()
+    } else {
+      best.vector.value() == start
+        and every i in 0..at { is_settled(start, steps[i].vector.value()) }
+    }
+
     count = best.steps_to_shorten(step) else continue
     best = best.after_steps(count, step)
     has_moved = true
