@@ -37,6 +37,13 @@ pub fn Lattice.short_edges(self) -> [Displacement<3>; 3] {
   [rounded(@short.a, @places), rounded(@short.b, @places), rounded(@short.c, @places)]
 }
 
+// The seven steps by which the search for a nearest copy moves.
+pub fn Lattice.steps(self) -> [Displacement<3>; 7] {
+  var steps = [Displacement { vector: [0.0; 3], shift: [0; 3] }; 7]
+  for at, step in @superbase.steps() { steps[at] = rounded(step, @places) }
+  steps
+}
+
 pub fn Lattice.displacement(self, from: [F64; 3], to: [F64; 3]) -> Displacement<3> {
   floats.check_finite(from)
   floats.check_finite(to)

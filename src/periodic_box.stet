@@ -3,15 +3,18 @@
 import ./displacement { Displacement }
 import ./lattice { Lattice }
 import ./problem { Problem }
+import ./shortcut { Shortcut }
 
-pub type PeriodicBox<n> { pub readonly edges: [[F64; n]; n], lattice: Lattice } where 1 <= n <= 3
+pub type PeriodicBox<n> { pub readonly edges: [[F64; n]; n], lattice: Lattice, shortcut: Shortcut? }
+  where 1 <= n <= 3
 
 // Makes a box from its edge vectors, which can point any way. It fails with `:flat` if its volume
 // is zero, or so near zero that rounding could account for it.
 pub fn PeriodicBox.new(edges: [[F64; n]; n]) -> PeriodicBox<n> fails Problem {
   require 1 <= n <= 3
 
-  PeriodicBox { edges, lattice: Lattice(padded_edges(edges)) }
+  exact = Lattice(padded_edges(edges))
+  PeriodicBox { edges, shortcut: shortcut_for(exact), lattice: exact }
 }
 
 // Returns the shortest edges that repeat space as this box does, shortest first. Each one's shift
@@ -28,7 +31,13 @@ pub fn PeriodicBox.short_edges(self) -> List<Displacement<n>> fails Problem {
 // the opposite shift.
 pub fn PeriodicBox.displacement(self, from: [F64; n], to: [F64; n]) -> Displacement<n>
     fails Problem {
-  trimmed<n>(@lattice.displacement(padded(from), padded(to)))
+  (start, end) = (padded(from), padded(to))
+  trimmed<n>(@shortcut?.displacement(start, end) else @lattice.displacement(start, end))
+}
+
+// A box whose own steps are out of range has no shortcut, but the exact search still works there.
+fn shortcut_for(exact: Lattice) -> Shortcut? {
+  Shortcut.of_box(exact.short_edges(), exact.steps()) catch :too_far { none }
 }
 
 // A box with fewer than three edges gets more, at right angles to it, which no answer ever uses.
