@@ -107,6 +107,12 @@ pub fn Basis.volume(self) -> Integer {
   })
 }
 
+pub fn Basis.travel(self, shift: Vector) -> Vector {
+  claim result.value() == @value().travel(shift.value())
+
+  @a.times(shift.x).plus(@b.times(shift.y)).plus(@c.times(shift.z))
+}
+
 // A box is flat if a right-angled one with edges as long would hold at least this many times its
 // volume. Rounding a flat box's edges to floats leaves that ratio above 2^51, so this has room for
 // edges that were rounded several times.

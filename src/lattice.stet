@@ -2,7 +2,7 @@
 
 import big { Integer }
 import ./displacement { Displacement }
-import ./exact { Basis }
+import ./exact { Basis, Vector }
 import ./floats
 import ./frame { Frame }
 import ./hop { Hop }
@@ -47,12 +47,23 @@ pub fn Lattice.steps(self) -> [Displacement<3>; 7] {
 pub fn Lattice.displacement(self, from: [F64; 3], to: [F64; 3]) -> Displacement<3> {
   floats.check_finite(from)
   floats.check_finite(to)
-
-  // The points may need finer units than the edges do.
-  places = max(@places, max(floats.places_for(from), floats.places_for(to)))
-  scale = Integer.from_int(1).shl(places - @places)
+  (places, scale) = @units_for(max(floats.places_for(from), floats.places_for(to)))
   offset = floats.to_units(to, places).plus(floats.to_units(from, places).negated())
   rounded(@superbase.magnified(scale).nearest_copy(offset), places)
+}
+
+pub fn Lattice.shifted(self, point: [F64; 3], shift: [Int; 3]) -> [F64; 3] {
+  floats.check_finite(point)
+  (places, scale) = @units_for(floats.places_for(point))
+  travel = @edges.travel(Vector(shift[0], shift[1], shift[2])).times(scale)
+  floats.from_units(floats.to_units(point, places).plus(travel), places)
+}
+
+// Points may need finer units than the edges do. Returns enough places for both, and how many of
+// those units make one of the edges'.
+fn Lattice.units_for(self, point_places: Size) -> (Size, Integer) {
+  places = max(@places, point_places)
+  (places, Integer.from_int(1).shl(places - @places))
 }
 
 fn rounded(found: Hop, places: Size) -> Displacement<3> {
