@@ -1,0 +1,18 @@
+// Links between points, and walks along them.
+
+// Joins point number `from` to the copy of point number `to` that `shift` leads to. A link can be
+// walked either way, and may join a point to its own copy.
+pub data Link<n> { from: Int, to: Int, shift: [Int; n] }
+
+// One link of a walk, by its number. Walking it backward subtracts its shift.
+pub data Leg { link: Size, is_forward: Bool }
+
+pub fn Leg.start<n>(self, links: [Link<n>]) -> Int {
+  if @is_forward { links[@link].from } else { links[@link].to }
+}
+
+pub fn Leg.end<n>(self, links: [Link<n>]) -> Int {
+  if @is_forward { links[@link].to } else { links[@link].from }
+}
+
+pub fn Leg.reversed(self) -> Leg { Leg { link: @link, is_forward: not @is_forward } }
