@@ -6,6 +6,9 @@
 pub module
 
 import ./src/displacement
+import ./src/forest
+import ./src/groups
+import ./src/links as walks
 import ./src/periodic_box
 import ./src/problem
 import ./src/tracks
@@ -14,11 +17,58 @@ pub type PeriodicBox<n> = periodic_box.PeriodicBox<n>
 pub type Displacement<n> = displacement.Displacement<n>
 pub type Image<n> = periodic_box.Image<n>
 pub type Tracker<n> = tracks.Tracker<n>
+pub type Link<n> = walks.Link<n>
+pub type Leg = walks.Leg
+pub type Loop<n> = groups.Loop<n>
+pub type Extent<n> = groups.Extent<n>
+pub type Group<n> = groups.Group<n>
 pub type Problem = problem.Problem
+
+pub data Assembly<n> {
+  images: List<Image<n>>,  // Where each point goes.
+  group_of: List<Size>,    // The number of each point's group.
+  groups: List<Group<n>>,  // They're in the order of their first points.
+}
 
 // Undoes a track's jumps across the walls. The first point stays where it is, and each later one
 // becomes its copy nearest to the one before. For a track that's too long to hold, use a Tracker.
 pub fn unwrap<n>(box: PeriodicBox<n>, track: [[F64; n]]) -> List<Image<n>> fails Problem {
   var tracker = Tracker<n>.new()
   track.map(point => tracker.follow(box, point))
+}
+
+// Makes a link for each pair of point numbers, from the first to the nearest copy of the second.
+pub fn nearest_links<n>(
+  box: PeriodicBox<n>,
+  points: [[F64; n]],
+  pairs: [(Int, Int)],
+) -> List<Link<n>> fails Problem {
+  pairs.map(((from, to)) => {
+    check_ends(from, to, points.size)
+    Link { from, to, shift: box.displacement(points[from], points[to]).shift }
+  })
+}
+
+// Sorts points into linked groups, and shifts them so that no link of a whole group crosses a wall.
+// Each group's first point stays where it is. An endless group can't be made whole, so it's laid
+// out as one connected piece, with some of its links still leading to other copies.
+pub fn reassemble<n>(box: PeriodicBox<n>, points: [[F64; n]], links: [Link<n>]) -> Assembly<n>
+    fails Problem {
+  for link in links { check_ends(link.from, link.to, points.size) }
+
+  grown = forest.grow(points.size, links)
+  var images = List<Image<n>>()
+  for at, node in grown.nodes { images.push(box.image(points[at], node.shift)) }
+
+  Assembly {
+    images,
+    group_of: grown.nodes.map(node => node.group),
+    groups: groups.of_forest(grown, links),
+  }
+}
+
+fn check_ends(from: Int, to: Int, point_count: Size) {
+  for point in [from, to] {
+    if not (0 <= point < point_count) { fail Problem.no_such_point(point) }
+  }
 }

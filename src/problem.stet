@@ -1,6 +1,6 @@
 // Why a call was refused.
 
-pub type Problem = flat | not_finite | too_far
+pub type Problem = flat | not_finite | too_far | no_such_point(Int)
 
 pub Problem is Shown {
   fn text(self) -> Text {
@@ -8,6 +8,7 @@ pub Problem is Shown {
       :flat => "the box is flat"
       :not_finite => "a coordinate is infinite or isn't a number"
       :too_far => "a shift doesn't fit in an Int, or a coordinate in an F64"
+      :no_such_point(point) => "a link names point {point}, which doesn't exist"
     }
   }
 }
