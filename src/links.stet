@@ -16,3 +16,14 @@ pub fn Leg.end<n>(self, links: [Link<n>]) -> Int {
 }
 
 pub fn Leg.reversed(self) -> Leg { Leg { link: @link, is_forward: not @is_forward } }
+
+pub spec fn are_among<n>(links: [Link<n>], point_count: Int) -> Bool {
+  every link in links { 0 <= link.from < point_count and 0 <= link.to < point_count }
+}
+
+// What walking this leg adds to the shift along one edge.
+pub spec fn Leg.shift_along<n>(self, edge: Int, links: [Link<n>]) -> Int {
+  link = links.get(@link) else return 0
+  count = link.shift.get(edge) else return 0
+  if @is_forward { count } else { -count }
+}
