@@ -54,17 +54,48 @@ pub fn nearest_links<n>(
 // out as one connected piece, with some of its links still leading to other copies.
 pub fn reassemble<n>(box: PeriodicBox<n>, points: [[F64; n]], links: [Link<n>]) -> Assembly<n>
     fails Problem {
+  claim if succeeds {
+    result.images.size == points.size and result.is_true_to(links)
+  }
+
   for link in links { check_ends(link.from, link.to, points.size) }
 
   grown = forest.grow(points.size, links)
   var images = List<Image<n>>()
-  for at, node in grown.nodes { images.push(box.image(points[at], node.shift)) }
+  for at, node in grown.nodes {
+    invariant images.size == at and every i, image in images { image.shift == grown.nodes[i].shift }
+
+    images.push(box.image(points[at], node.shift))
+  }
 
   Assembly {
     images,
     group_of: grown.nodes.map(node => node.group),
     groups: groups.of_forest(grown, links),
   }
+}
+
+// No link leaves a group, every link of a whole group is joined, and every endless group comes with
+// a loop of its own whose total shift isn't zero.
+pub spec fn Assembly.is_true_to(self, links: [Link<n>]) -> Bool {
+  @group_of.size == @images.size
+    and walks.are_among(links, @images.size)
+    and (every number in @group_of { number < @groups.size })
+    and (every link in links { @group_of[link.from] == @group_of[link.to] })
+    and (every link in links {
+      if @groups[@group_of[link.from]].extent is :whole {
+        every edge in 0..n {
+          @images[link.from].shift[edge] + link.shift[edge] == @images[link.to].shift[edge]
+        }
+      }
+    })
+    and every number, group in @groups {
+      if group.extent is :endless(reason) {
+        reason.is_endless(links)
+          and @group_of.get(reason.start(links)) is some(own)
+          and own == number
+      }
+    }
 }
 
 fn check_ends(from: Int, to: Int, point_count: Size) {

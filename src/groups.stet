@@ -1,7 +1,7 @@
 // Decides which linked groups are whole and which are endless. It needs only the links' shifts.
 
 import ./forest { Forest }
-import ./links { Leg, Link }
+import ./links { Leg, Link, is_walk, total_along }
 import ./problem { Problem }
 
 // A walk that ends at the point where it began, and the total of its links' shifts.
@@ -13,11 +13,59 @@ pub type Extent<n> = whole | endless(Loop<n>)
 // The members are the numbers of its points, in order.
 pub data Group<n> { members: List<Int>, extent: Extent<n> }
 
-pub fn of_forest<n>(grown: Forest<n>, links: [Link<n>]) -> List<Group<n>> {
-  var found = List.filled(grown.roots.size, Group<n> { members: [], extent: :whole })
-  for point, node in grown.nodes { found[node.group].members.push(point) }
+// Whether this really is a loop, and its shift is its true total and isn't zero.
+pub spec fn Loop.is_endless(self, links: [Link<n>]) -> Bool {
+  is_walk(@legs, @start(links), @start(links), links)
+    and (every edge in 0..n { @shift[edge] == total_along(edge, @legs, links) })
+    and any edge in 0..n { @shift[edge] != 0 }
+}
 
+pub spec fn Loop.start(self, links: [Link<n>]) -> Int {
+  if @legs.size > 0 and @legs[0].link < links.size { @legs[0].start(links) } else { -1 }
+}
+
+spec fn is_joined<n>(link: Link<n>, grown: Forest<n>) -> Bool {
+  grown.nodes.get(link.from) is some(from)
+    and grown.nodes.get(link.to) is some(to)
+    and every edge in 0..n { from.shift[edge] + link.shift[edge] == to.shift[edge] }
+}
+
+spec fn is_in_group<n>(point: Int, group: Int, grown: Forest<n>) -> Bool {
+  0 <= point < grown.nodes.size and grown.nodes[point].group == group
+}
+
+// Whether each endless group has its loop, and the links that were checked are joined in the
+// others.
+spec fn are_justified<n>(
+  found: [Group<n>],
+  checked: [Link<n>],
+  grown: Forest<n>,
+  links: [Link<n>],
+) -> Bool {
+  every number, group in found {
+    match group.extent {
+      :whole => every link in checked {
+        if is_in_group(link.from, number, grown) { is_joined(link, grown) }
+      }
+      :endless(reason) =>
+        reason.is_endless(links) and is_in_group(reason.start(links), number, grown)
+    }
+  }
+}
+
+pub fn of_forest<n>(grown: Forest<n>, links: [Link<n>]) -> List<Group<n>> {
+  proved require grown.spans(links)
+  claim if succeeds {
+    result.size == grown.roots.size and are_justified(result, links, grown, links)
+  }
+
+  var members = List.filled(grown.roots.size, List<Int>())
+  for point, node in grown.nodes { members[node.group].push(point) }
+
+  var found = members.map(points => Group<n> { members: points, extent: :whole })
   for at, link in links {
+    invariant found.size == grown.roots.size and are_justified(found, links[..at], grown, links)
+
     edit group = found[grown.nodes[link.from].group]
     if group.extent is :whole and loop_through(at, grown, links) is some(reason) {
       group.extent = :endless(reason)
@@ -29,13 +77,34 @@ pub fn of_forest<n>(grown: Forest<n>, links: [Link<n>]) -> List<Group<n>> {
 
 // Returns the loop that a link makes with its tree, or none if the tree has joined that link.
 fn loop_through<n>(at: Size, grown: Forest<n>, links: [Link<n>]) -> Loop<n>? {
+  proved require grown.spans(links)
+  claim if succeeds {
+    if result is some(reason) {
+      reason.is_endless(links)
+        and is_in_group(reason.start(links), grown.nodes[links[at].from].group, grown)
+    } else {
+      is_joined(links[at], grown)
+    }
+  }
+
   shift = gap(links[at], grown)
   if shift == [0; n] { return none }
+
+  spec group = grown.nodes[links[at].from].group
 
   // Extends the walk toward the root, at whichever end is deeper, until its ends meet.
   var legs = Deque<Leg>(), start = links[at].from, end = links[at].to
   legs.push_back(Leg { link: at, is_forward: true })
   while start != end {
+    invariant is_walk(legs.items(), start, end, links)
+    invariant is_in_group(start, group, grown) and is_in_group(end, group, grown)
+    invariant every edge in 0..n {
+      total_along(edge, legs.items(), links)
+        == shift[edge] + grown.nodes[end].shift[edge] - grown.nodes[start].shift[edge]
+    }
+
+    decreases grown.nodes[start].depth + grown.nodes[end].depth
+
     if grown.nodes[start].depth > grown.nodes[end].depth {
       leg = grown.nodes[start].arrival else panic("the deeper end isn't the root")
       legs.push_front(leg)
@@ -52,6 +121,13 @@ fn loop_through<n>(at: Size, grown: Forest<n>, links: [Link<n>]) -> Loop<n>? {
 
 // How far the copy that a link reaches is from the one that the tree chose.
 fn gap<n>(link: Link<n>, grown: Forest<n>) -> [Int; n] {
+  claim if succeeds {
+    every edge in 0..n {
+      result[edge]
+        == grown.nodes[link.from].shift[edge] + link.shift[edge] - grown.nodes[link.to].shift[edge]
+    }
+  }
+
   var shift = [0; n]
   for edge in 0..n {
     reached = i128(grown.nodes[link.from].shift[edge]) + link.shift[edge]

@@ -27,3 +27,17 @@ pub spec fn Leg.shift_along<n>(self, edge: Int, links: [Link<n>]) -> Int {
   count = link.shift.get(edge) else return 0
   if @is_forward { count } else { -count }
 }
+
+pub spec fn total_along<n>(edge: Int, legs: [Leg], links: [Link<n>]) -> Int {
+  legs.sum(leg => leg.shift_along(edge, links))
+}
+
+// Whether these legs lead from one point to the other, each starting where the last one ended. If
+// those points are the same, the legs are a loop.
+pub spec fn is_walk<n>(legs: [Leg], from: Int, to: Int, links: [Link<n>]) -> Bool {
+  legs.size > 0
+    and (every leg in legs { leg.link < links.size })
+    and legs[0].start(links) == from
+    and legs[legs.size - 1].end(links) == to
+    and every i in 1..legs.size { legs[i - 1].end(links) == legs[i].start(links) }
+}

@@ -45,6 +45,8 @@ pub fn PeriodicBox.displacement(self, from: [F64; n], to: [F64; n]) -> Displacem
 // Returns the copy of a point that a shift leads to. Its position is worked out exactly, and then
 // rounded once, since large shifts along slanted edges mostly cancel.
 pub fn PeriodicBox.image(self, point: [F64; n], shift: [Int; n]) -> Image<n> fails Problem {
+  claim if succeeds { result.shift == shift }
+
   position = @shifted_in_floats(point, shift)
     else leading<F64, n>(@lattice.shifted(padded(point, 0.0), padded(shift, 0)))
 

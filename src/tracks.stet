@@ -14,6 +14,12 @@ pub fn Tracker.new() -> Tracker<n> { Tracker { previous: none, shift: [0; n] } }
 // same box each time. After a failure, the tracker is as it was.
 pub fn Tracker.follow(edit self, box: PeriodicBox<n>, point: [F64; n]) -> Image<n> fails Problem {
   claim if fails { identical(self, old self) }
+  claim if succeeds { identical(@previous, some(point)) and @shift == result.shift }
+  claim if succeeds and box.displacement((old @previous) else point, point) returns last_step {
+    every edge in 0..n {
+      result.shift[edge] == (old @shift)[edge] + last_step.shift[edge]
+    }
+  }
 
   step = box.displacement(@previous else point, point)
   image = box.image(point, shifts.plus(@shift, step.shift))
