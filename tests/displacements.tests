@@ -1,5 +1,5 @@
 import skewbox { Displacement, PeriodicBox }
-import ./model { Recipe, floats, minus, squared }
+import ./model { Model, Recipe, Small, floats, minus, squared }
 
 test "the nearest copy is across a wall" {
   expect PeriodicBox([[10.0]]).displacement([1.0], [29.5])
@@ -72,4 +72,20 @@ test "a point that isn't finite is refused" {
   expect box.displacement(bad, [0.0, 0.0]) fails :not_finite
   expect box.displacement([0.0, 0.0], bad) fails :not_finite
   expect box.displacement(bad, bad) fails :not_finite
+}
+
+test "no copy is nearer in a plane either" (a: [Small; 2], b: [Small; 2], slant: i16, p: [i16; 2]) {
+  first = [a[0] + 3, a[1], 0]
+  second = [b[0] + slant * first[0], b[1] + 3 + slant * first[1], 0]
+  edges = [[F64(first[0]), F64(first[1])], [F64(second[0]), F64(second[1])]]
+  if first[0] * second[1] == first[1] * second[0] {
+    expect PeriodicBox(edges) fails :flat
+    return
+  }
+
+  plain = Model { edges: [first, second, [0, 0, 1]] }
+  found = PeriodicBox(edges).displacement([0.0, 0.0], [F64(p[0]), F64(p[1])])
+  vector = plain.copy_of([p[0], p[1], 0], [found.shift[0], found.shift[1], 0])
+  expect found.vector == [F64(vector[0]), F64(vector[1])]
+  expect plain.copies_within(vector, squared(vector)) == []
 }
