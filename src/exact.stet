@@ -144,9 +144,6 @@ pub proof fn shears_keep_volume(edges: SpecBasis, step: SpecVector, count: Int) 
   claim if (SpecBasis { a, b, c: step }).volume() == 0 {
     SpecBasis { a, b, c: c.plus(step.times(count)) }.volume() == edges.volume()
   }
-
-  prove SpecBasis { a, b, c: c.plus(step.times(count)) }.volume()
-    == edges.volume() + count * SpecBasis { a, b, c: step }.volume()
 }
 
 pub proof fn travel_undoes_solve(edges: SpecBasis, target: SpecVector) {

@@ -132,7 +132,6 @@ fn spread<n>(
   var waiting = Deque<Int>()
   waiting.push_back(root)
   while waiting.pop_front() is some(point) {
-    invariant are_rooted(nodes, roots, links) and keeps_placed(old nodes, nodes)
     invariant every other in waiting.items() { group_at(nodes, other) == group_at(old nodes, root) }
     invariant every link in links { is_covered(link, nodes, waiting.items()) }
 

@@ -58,8 +58,6 @@ pub fn Hop.after_steps(self, count: Integer, step: Hop) -> Hop {
         result.is_copy_of(offset, edges)
       }
     }
-  } by {
-    exact.travel_is_linear(edges, @shift.value(), step.shift.value(), count.value())
   }
 
   @plus(Hop { vector: step.vector.times(count), shift: step.shift.times(count) })

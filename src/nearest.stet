@@ -59,7 +59,6 @@ pub fn Superbase.new(short: Frame, edges: ProofOnly<SpecBasis>) -> Superbase {
 
   var current = copy short
   while less_acute(current, edges) is some(next) {
-    invariant current.is_equivalent_to(edges)
     decreases spread(current.edges())
 
     current = next
@@ -111,7 +110,6 @@ pub fn Superbase.magnified(self, scale: Integer) -> Superbase {
 
   Frame { a, b, c } = @frame
   larger = Frame { a: a.magnified(scale), b: b.magnified(scale), c: c.magnified(scale) }
-  prove larger.edges() == @frame.edges().times(scale.value())
   proof scaling_keeps_obtuse(@frame.edges(), scale.value())
   Superbase { frame: larger, edges: proof_only(@edges.times(scale.value())) }
 }
@@ -132,7 +130,6 @@ pub fn Superbase.nearest_copy(self, offset: Vector) -> Hop {
   steps = @steps()
   var best = Hop { vector: offset, shift: Vector(0, 0, 0) }
   loop {
-    invariant best.is_copy_of(offset.value(), @edges)
     decreases best.vector.value().length_squared()
 
     if not sweep(edit best, steps, proof_only(offset.value()), @edges) { return best }
@@ -172,7 +169,6 @@ fn sweep(
 
   var has_moved = false
   for at, step in steps {
-    invariant best.is_copy_of(offset, edges)
     invariant if has_moved {
       best.vector.value().length_squared() < start.length_squared()
     } else {

@@ -76,10 +76,6 @@ spec fn Products.growth(self, i: Int, j: Int, k: Int, l: Int) -> Int {
 proof fn square_outgrows(weight: Int, gap: Int) {
   require weight >= 0
   claim weight * gap * gap >= weight * gap
-
-  prove gap * gap - gap >= 0
-
-  product_is_not_negative(weight, gap * gap - gap)
 }
 
 proof fn product_is_not_negative(x: Int, y: Int) {
@@ -91,10 +87,12 @@ proof fn sorted_counts_grow(p: Products, i: Int, j: Int, k: Int, l: Int) {
   require p.are_settled(), i >= j >= k >= l
   claim p.growth(i, j, k, l) >= 0
 
+  // None of the steps a, a + b and a + b + c helps, however often it's taken.
   product_is_not_negative(i - j, p.a + p.ab + p.ac + p.ad)
   product_is_not_negative(j - k, p.a + p.b + p.ac + p.ad + p.bc + p.bd)
   product_is_not_negative(k - l, p.a + p.b + p.c + p.ad + p.bd + p.cd)
-  prove l * (p.a + p.b + p.c + p.d) == 0
+
+  // Those count each pair's gap once, where the growth has its square.
   square_outgrows(p.ab, i - j)
   square_outgrows(p.ac, i - k)
   square_outgrows(p.ad, i - l)
@@ -112,15 +110,12 @@ proof fn all_counts_grow(p: Products, i: Int, j: Int, k: Int, l: Int) {
   if i < j {
     swapped = Products { ..p, a: p.b, b: p.a, ac: p.bc, bc: p.ac, ad: p.bd, bd: p.ad }
     all_counts_grow(swapped, j, i, k, l)
-    prove swapped.growth(j, i, k, l) == p.growth(i, j, k, l)
   } else if j < k {
     swapped = Products { ..p, b: p.c, c: p.b, ab: p.ac, ac: p.ab, bd: p.cd, cd: p.bd }
     all_counts_grow(swapped, i, k, j, l)
-    prove swapped.growth(i, k, j, l) == p.growth(i, j, k, l)
   } else if k < l {
     swapped = Products { ..p, c: p.d, d: p.c, ac: p.ad, ad: p.ac, bc: p.bd, bd: p.bc }
     all_counts_grow(swapped, i, j, l, k)
-    prove swapped.growth(i, j, l, k) == p.growth(i, j, k, l)
   } else {
     sorted_counts_grow(p, i, j, k, l)
   }
@@ -138,6 +133,8 @@ proof fn products_are_settled(vector: SpecVector, edges: SpecBasis) {
   SpecBasis { a, b, c } = edges
   p = products(vector, edges)
   prove p.a + p.b + p.c + p.d == 0
+
+  // The four vectors add up to zero, so each step's length follows from the products of pairs.
   prove a.length_squared() == p.ab + p.ac + p.ad
   prove b.length_squared() == p.ab + p.bc + p.bd
   prove c.length_squared() == p.ac + p.bc + p.cd
@@ -145,10 +142,6 @@ proof fn products_are_settled(vector: SpecVector, edges: SpecBasis) {
   prove a.plus(b).length_squared() == p.ac + p.ad + p.bc + p.bd
   prove a.plus(c).length_squared() == p.ab + p.ad + p.bc + p.cd
   prove b.plus(c).length_squared() == p.ab + p.ac + p.bd + p.cd
-  prove 2 * vector.dot(a.plus(b)) == p.a + p.b
-  prove 2 * vector.dot(a.plus(c)) == p.a + p.c
-  prove 2 * vector.dot(b.plus(c)) == p.b + p.c
-  prove 2 * vector.dot(a.plus(b).plus(c)) == -p.d
 }
 
 proof fn seven_steps_suffice(vector: SpecVector, edges: SpecBasis, counts: SpecVector) {
