@@ -13,3 +13,12 @@
 5. An unwrapped track only moves my points by whole shifts, and each of its steps is a shortest one.
 6. A group is called endless exactly when some loop of its links has a nonzero total shift.
 7. Any other group comes back whole, with no link left split across a wall.
+
+## Other rules
+- Among equally near copies, the point as it was given wins. Otherwise the choice is arbitrary but repeatable, and swapping the two points gives the opposite shift.
+- The short edges come shortest first, and their handedness may differ from the box's.
+- A box doesn't change during a track.
+- The first point of a track or a group stays where it is.
+- Groups are in the order of their first points, and members in the order given. A point with no links is a whole group.
+- A link can be walked either way, may be repeated, and may join a point to its own copy.
+- An endless group is still laid out as one connected piece. Its loop passes no point twice, but may not be its shortest.
