@@ -1,6 +1,6 @@
 // What follows from the claim on `reassemble`, for every loop and not just the ones it looked at.
 
-import ./skewbox { Assembly, Leg, Link, PeriodicBox, Tracker, reassemble }
+import ./skewbox { Assembly, Leg, Link, PeriodicBox, Tracker, nearest_links, reassemble }
 import ./src/links as walks { is_walk, total_along }
 
 // In a whole group, a walk's total shift depends only on where it starts and ends.
@@ -49,5 +49,6 @@ pub fn in_each_dimension(line: PeriodicBox<1>, plane: PeriodicBox<2>, space: Per
 fn use_box<n>(box: PeriodicBox<n>) {
   var tracker = Tracker<n>()
   _ = tracker.follow(box, [0.0; n])
+  _ = nearest_links(box, [], [])
   _ = whole_groups_have_no_shifted_loop(box, [], [], [], 0)
 }

@@ -43,6 +43,22 @@ pub fn nearest_links<n>(
   points: [[F64; n]],
   pairs: [(Int, Int)],
 ) -> List<Link<n>> fails Problem {
+  claim if succeeds {
+    result.size == pairs.size and walks.are_among(result, points.size)
+  }
+
+  claim if succeeds {
+    every at, (from, to) in pairs {
+      result[at].from == from
+        and result[at].to == to
+        and result[at].shift == box.displacement(points[from], points[to]).shift
+    }
+  }
+
+  claim if fails :no_such_point(point) {
+    not (0 <= point < points.size) and any (from, to) in pairs { point == from or point == to }
+  }
+
   pairs.map(((from, to)) => {
     check_ends(from, to, points.size)
     Link { from, to, shift: box.displacement(points[from], points[to]).shift }
@@ -56,6 +72,12 @@ pub fn reassemble<n>(box: PeriodicBox<n>, points: [[F64; n]], links: [Link<n>]) 
     fails Problem {
   claim if succeeds {
     result.images.size == points.size and result.is_true_to(links)
+  }
+
+  claim if not walks.are_among(links, points.size) {
+    fails :no_such_point(point)
+      and not (0 <= point < points.size)
+      and any link in links { point == link.from or point == link.to }
   }
 
   for link in links { check_ends(link.from, link.to, points.size) }

@@ -47,12 +47,14 @@ test "no points make no groups" {
   expect reassemble(slanted(), [], []) == Assembly { images: [], group_of: [], groups: [] }
 }
 
-test "a link to a point that doesn't exist is refused" {
+test "a link to a point that doesn't exist is refused, with that point's number" {
   bad = each(-1, 1, Int.max_value())
   (from, to) = each((0, bad), (bad, 0))
   points = [[0.0, 0.0]]
-  expect nearest_links(slanted(), points, [(from, to)]) fails :no_such_point(_)
-  expect reassemble(slanted(), points, [Link { from, to, shift: [0, 0] }]) fails :no_such_point(_)
+  links = [Link { from: 0, to: 0, shift: [0, 0] }, Link { from, to, shift: [0, 0] }]
+  expect nearest_links(slanted(), points, [(0, 0), (from, to)]) fails :no_such_point(named)
+    and named == bad
+  expect reassemble(slanted(), points, links) fails :no_such_point(named) and named == bad
 }
 
 test "a point that isn't finite is refused, even if it has no links" {
