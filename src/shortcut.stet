@@ -19,6 +19,11 @@ const max_sweeps = 4
 // covered, times the step's span. This is over a hundred times their total.
 const rounding_margin = 1e-12
 
+// The limits above fit together as their comments say.
+claim 3 * max_count * max_count + 7 * max_sweeps * max_count < 1 << 53
+claim min_span * min_span * min_span >= 1e-290 and max_span * max_span * max_span <= 1e290
+claim rounding_margin >= 100.0 * F64(22 + 7 * max_sweeps) * F64.epsilon() / 2.0
+
 // A span is the sum of a vector's coordinates, without their signs, so it's at least its length.
 type Step { vector: Vec3<F64>, shift: Vec3<F64>, span: F64, half_squared: F64 }
 

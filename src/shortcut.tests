@@ -1,5 +1,6 @@
 // Compares the shortcut with the exact search, on floats that use all of their digits.
 
+import arrays
 import random { Rng }
 import ./lattice { Lattice }
 
@@ -34,7 +35,17 @@ fn answers(exact: Lattice, quick: Shortcut, from: Vec3<F64>, to: Vec3<F64>) -> B
   expected = exact.displacement(as_point(from), as_point(to))
   expect found.shift == expected.shift
   error = as_vector(found.vector) - as_vector(expected.vector)
-  expect error.length() <= 1e-13 * (to - from).length()
+  noise = 1e-13 * (to - from).length()
+  expect error.length() <= noise
+
+  // Rounding seldom does its worst, so a right answer isn't enough. The copy has to be so far from
+  // every tie that it would be right even then.
+  for step in exact.steps() {
+    along = as_vector(step.vector)
+    reach = as_vector(expected.vector).dot(along).abs() / along.length()
+    expect reach + noise < along.length() / 2.0
+  }
+
   true
 }
 
@@ -63,6 +74,40 @@ test "it's never wrong about a point that's almost halfway between two copies" {
 
   // The points fall on both sides of the margin.
   expect 0 < answered < 140
+}
+
+// Cubic, face-centered, body-centered and hexagonal boxes, in which many steps are equally long.
+const crystals = [
+  [[1.0, 0.0, 0.0], [0.0, 1.0, 0.0], [0.0, 0.0, 1.0]],
+  [[0.0, 0.5, 0.5], [0.5, 0.0, 0.5], [0.5, 0.5, 0.0]],
+  [[-0.5, 0.5, 0.5], [0.5, -0.5, 0.5], [0.5, 0.5, -0.5]],
+  [[1.0, 0.0, 0.0], [-0.5, 0.8660254037844386, 0.0], [0.0, 0.0, 1.632993161855452]],
+]
+
+// Scales a crystal and mirrors it in some plane, so that rounding decides which step is shortest.
+fn tilted(edit rng: Rng, crystal: [[F64; 3]; 3]) -> Lattice {
+  size = power_of_ten(edit rng, -89.0, 89.0)
+  normal = any_vector(edit rng, 1.0)
+  Lattice(arrays.map(crystal, given => {
+    edge = as_vector(given)
+    as_point((edge - normal * (2.0 * edge.dot(normal) / normal.length_squared())) * size)
+  }))
+}
+
+test "it's never wrong in a crystal, where a point can tie with several copies at once" {
+  var rng = random.new(each(0..25)), answered = 0
+  exact = tilted(edit rng, crystals[each(0..4)])
+  quick = Shortcut.of_box(exact.short_edges(), exact.steps()) else panic("the box is ordinary")
+  for step in quick.steps {
+    for other in quick.steps {
+      from = any_vector(edit rng, step.span / 10.0)
+      site = (step.vector + other.vector) / F64(rng.between(2, 4))
+      nudge = any_vector(edit rng, step.span) * power_of_ten(edit rng, -20.0, -8.0)
+      answered += Int(answers(exact, quick, from, from + site + nudge))
+    }
+  }
+
+  expect 0 < answered < 49
 }
 
 test "a box that floats can't be trusted with has no shortcut" {

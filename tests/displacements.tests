@@ -43,6 +43,13 @@ test "the smallest float breaks a tie, though subtracting the points would lose 
   expect box.displacement([-speck, 0.0], [0.5, 0.0]).shift == [-1, 0]
 }
 
+test "a tie is broken exactly in a hexagonal box, whose edges differ in length only by rounding" {
+  box = PeriodicBox([[3.615, 0.0], [-1.8075, 3.130681834680746]])
+  from = [-0.09984337107731867, 0.1729337915048689]
+  to = [-1.0035933710773186, 1.738274708845242]
+  expect box.displacement(from, to).shift == [0, -1]
+}
+
 test "a shift is exact beyond what a float can count" {
   expect PeriodicBox([[3.0]]).displacement([0.0], [1e18])
     == Displacement { vector: [1.0], shift: [-333_333_333_333_333_333] }
