@@ -3,14 +3,14 @@
 import big { Integer }
 import ./displacement { Displacement }
 import ./exact { Basis, Vector }
-import ./floats
+import ./floats { Places }
 import ./frame { Frame }
 import ./hop { Hop }
 import ./nearest { Superbase }
 import ./problem { Problem }
 
 // Its vectors count units of 2^-places.
-pub type Lattice { places: Size, edges: Basis, short: Frame, superbase: Superbase }
+pub type Lattice { places: Places, edges: Basis, short: Frame, superbase: Superbase }
   claim @edges.value().volume() != 0
   claim @short.is_equivalent_to(@edges.value()) and frame.is_short(@short.edges())
   claim @superbase.edges == @edges.value()
@@ -61,12 +61,12 @@ pub fn Lattice.shifted(self, point: [F64; 3], shift: [Int; 3]) -> [F64; 3] {
 
 // Points may need finer units than the edges do. Returns enough places for both, and how many of
 // those units make one of the edges'.
-fn Lattice.units_for(self, point_places: Size) -> (Size, Integer) {
+fn Lattice.units_for(self, point_places: Places) -> (Places, Integer) {
   places = max(@places, point_places)
   (places, Integer.from_int(1).shl(places - @places))
 }
 
-fn rounded(found: Hop, places: Size) -> Displacement<3> {
+fn rounded(found: Hop, places: Places) -> Displacement<3> {
   Displacement {
     vector: floats.from_units(found.vector, places),
     shift: [narrowed(found.shift.x), narrowed(found.shift.y), narrowed(found.shift.z)],
