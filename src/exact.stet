@@ -44,6 +44,24 @@ pub spec fn SpecBasis.travel(self, shift: SpecVector) -> SpecVector {
   @a.times(shift.x).plus(@b.times(shift.y)).plus(@c.times(shift.z))
 }
 
+// The squared distance to the copy that a shift leads to, of a point that's `offset` away.
+pub spec fn SpecBasis.distance_squared(self, offset: SpecVector, shift: SpecVector) -> Int {
+  offset.plus(@travel(shift)).length_squared()
+}
+
+// Whether no other shift leads to a nearer copy, and the point as it was given has won any tie.
+pub spec fn SpecBasis.is_nearest(self, offset: SpecVector, shift: SpecVector) -> Bool {
+  opaque
+  least = @distance_squared(offset, shift)
+  (every other: SpecVector { least <= @distance_squared(offset, other) })
+    and (shift == SpecVector { x: 0, y: 0, z: 0 } or least < offset.length_squared())
+}
+
+// A shift along the first few edges, with 0 for the others.
+pub spec fn shift_of(counts: [Int]) -> SpecVector {
+  SpecVector { x: counts.get(0) else 0, y: counts.get(1) else 0, z: counts.get(2) else 0 }
+}
+
 // The shift that travels to `target`, times the volume, by Cramer's rule.
 pub spec fn SpecBasis.solve(self, target: SpecVector) -> SpecVector {
   SpecVector {
@@ -162,4 +180,44 @@ pub proof fn travels_compose(edges: SpecBasis, shifts: SpecBasis, counts: SpecVe
 
 pub proof fn travel_scales(edges: SpecBasis, shift: SpecVector, scale: Int) {
   claim edges.times(scale).travel(shift) == edges.travel(shift).times(scale)
+}
+
+proof fn length_scales(vector: SpecVector, scale: Int) {
+  claim vector.times(scale).length_squared() == scale * scale * vector.length_squared()
+}
+
+proof fn distance_scales(edges: SpecBasis, offset: SpecVector, shift: SpecVector, scale: Int) {
+  claim edges.times(scale).distance_squared(offset.times(scale), shift)
+    == scale * scale * edges.distance_squared(offset, shift)
+
+  way = offset.plus(edges.travel(shift))
+  prove offset.times(scale).plus(edges.times(scale).travel(shift)) == way.times(scale)
+  length_scales(way, scale)
+}
+
+proof fn scaling_keeps_order(low: Int, high: Int, scale: Int) {
+  require scale > 0
+  claim (scale * scale * low <= scale * scale * high) == (low <= high)
+}
+
+pub proof fn scaling_keeps_nearest(
+  edges: SpecBasis,
+  offset: SpecVector,
+  shift: SpecVector,
+  scale: Int,
+) {
+  require edges.is_nearest(offset, shift), scale > 0
+  claim edges.times(scale).is_nearest(offset.times(scale), shift)
+
+  least = edges.distance_squared(offset, shift)
+  distance_scales(edges, offset, shift, scale)
+  prove every other: SpecVector {
+    scale * scale * least <= edges.times(scale).distance_squared(offset.times(scale), other)
+  } by {
+    distance_scales(edges, offset, other, scale)
+    scaling_keeps_order(least, edges.distance_squared(offset, other), scale)
+  }
+
+  length_scales(offset, scale)
+  scaling_keeps_order(offset.length_squared(), least, scale)
 }

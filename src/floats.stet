@@ -2,13 +2,13 @@
 // units of 2^-places, for enough places, so nothing is lost on the way in.
 
 import big { Integer, power }
-import ./exact { SpecVector, Vector }
+import ./exact { SpecBasis, SpecVector, Vector }
 import ./problem { Problem }
 
 const fraction_bits = 52
 
 // The smallest float is 2^-max_places, which the claims call a *speck*.
-const max_places = 1_074
+pub const max_places = 1_074
 
 pub type Places = Int where 0 <= it <= max_places
 
@@ -24,6 +24,19 @@ pub spec fn specks(x: F64) -> Int {
 // The exact value of a point, with 0 for each axis that it lacks.
 pub spec fn vector_of(point: [F64]) -> SpecVector {
   SpecVector { x: specks_at(point, 0), y: specks_at(point, 1), z: specks_at(point, 2) }
+}
+
+pub spec fn offset_between(from: [F64], to: [F64]) -> SpecVector {
+  vector_of(to).plus(vector_of(from).times(-1))
+}
+
+// The exact value of a box's edges, with a zero vector for each edge that it lacks.
+pub spec fn basis_of<n>(edges: [[F64; n]; n]) -> SpecBasis {
+  SpecBasis { a: edge_at(edges, 0), b: edge_at(edges, 1), c: edge_at(edges, 2) }
+}
+
+spec fn edge_at<n>(edges: [[F64; n]; n], number: Int) -> SpecVector {
+  if 0 <= number < n { vector_of(edges[number]) } else { SpecVector { x: 0, y: 0, z: 0 } }
 }
 
 spec fn specks_at(point: [F64], axis: Int) -> Int {

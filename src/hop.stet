@@ -18,6 +18,12 @@ pub spec fn Hop.is_copy_of(self, offset: SpecVector, edges: SpecBasis) -> Bool {
   @vector.value() == offset.plus(edges.travel(@shift.value()))
 }
 
+// Whether this hop has left a point that's `offset` away only for a copy that's strictly nearer.
+pub spec fn Hop.is_as_given_or_nearer(self, offset: SpecVector) -> Bool {
+  (@shift.value() == SpecVector { x: 0, y: 0, z: 0 } and @vector.value() == offset)
+    or @vector.value().length_squared() < offset.length_squared()
+}
+
 // Whether neither adding nor subtracting the step would make the vector shorter.
 pub spec fn is_settled(vector: SpecVector, step: SpecVector) -> Bool {
   -step.length_squared() <= 2 * vector.dot(step) <= step.length_squared()

@@ -2,8 +2,8 @@
 
 import big { Integer }
 import ./displacement { Displacement }
-import ./exact { Basis, Vector }
-import ./floats { Places }
+import ./exact { Basis, SpecBasis, Vector, shift_of }
+import ./floats { Places, basis_of, offset_between, unit }
 import ./frame { Frame }
 import ./hop { Hop }
 import ./nearest { Superbase }
@@ -15,7 +15,12 @@ pub type Lattice { places: Places, edges: Basis, short: Frame, superbase: Superb
   claim @short.is_equivalent_to(@edges.value()) and frame.is_short(@short.edges())
   claim @superbase.edges == @edges.value()
 
+// The exact value of its edges.
+pub spec fn Lattice.value(self) -> SpecBasis { @edges.value().times(unit(@places)) }
+
 pub fn Lattice.new(given: [[F64; 3]; 3]) -> Lattice {
+  claim if succeeds { result.value() == basis_of(given) }
+
   var places = 0
   for edge in given {
     floats.check_finite(edge)
@@ -45,11 +50,20 @@ pub fn Lattice.steps(self) -> [Displacement<3>; 7] {
 }
 
 pub fn Lattice.displacement(self, from: [F64; 3], to: [F64; 3]) -> Displacement<3> {
+  claim if succeeds {
+    @value().is_nearest(offset_between(from, to), shift_of(result.shift))
+  }
+
   floats.check_finite(from)
   floats.check_finite(to)
   (places, scale) = @units_for(max(floats.places_for(from), floats.places_for(to)))
   offset = floats.to_units(to, places).plus(floats.to_units(from, places).negated())
-  rounded(@superbase.magnified(scale).nearest_copy(offset), places)
+  finer = @superbase.magnified(scale)
+  found = finer.nearest_copy(offset)
+  prove offset.value().times(unit(places)) == offset_between(from, to)
+  prove finer.edges.times(unit(places)) == @value()
+  proof exact.scaling_keeps_nearest(finer.edges, offset.value(), found.shift.value(), unit(places))
+  rounded(found, places)
 }
 
 pub fn Lattice.shifted(self, point: [F64; 3], shift: [Int; 3]) -> [F64; 3] {
@@ -62,11 +76,16 @@ pub fn Lattice.shifted(self, point: [F64; 3], shift: [Int; 3]) -> [F64; 3] {
 // Points may need finer units than the edges do. Returns enough places for both, and how many of
 // those units make one of the edges'.
 fn Lattice.units_for(self, point_places: Places) -> (Places, Integer) {
+  claim result.1.value() * unit(result.0) == unit(@places)
+
   places = max(@places, point_places)
+  proof big.exponents_add(2, places - @places, floats.max_places - places)
   (places, Integer.from_int(1).shl(places - @places))
 }
 
 fn rounded(found: Hop, places: Places) -> Displacement<3> {
+  claim if succeeds { shift_of(result.shift) == found.shift.value() }
+
   Displacement {
     vector: floats.from_units(found.vector, places),
     shift: [narrowed(found.shift.x), narrowed(found.shift.y), narrowed(found.shift.z)],

@@ -118,11 +118,8 @@ pub fn Superbase.magnified(self, scale: Integer) -> Superbase {
 pub fn Superbase.nearest_copy(self, offset: Vector) -> Hop {
   // The shift leads exactly to the copy, and no other shift leads to a nearer one.
   claim result.vector.value() == offset.value().plus(@edges.travel(result.shift.value()))
-  claim every other: SpecVector {
-    result.vector.value().length_squared()
-      <= offset.value().plus(@edges.travel(other)).length_squared()
-  } by {
-    no_copy_is_nearer(@frame, @edges, offset.value(), result, other)
+  claim @edges.is_nearest(offset.value(), result.shift.value()) by {
+    settled_copy_is_nearest(@frame, @edges, offset.value(), result)
   }
 
   claim terminates
@@ -130,6 +127,7 @@ pub fn Superbase.nearest_copy(self, offset: Vector) -> Hop {
   steps = @steps()
   var best = Hop { vector: offset, shift: Vector(0, 0, 0) }
   loop {
+    invariant best.is_as_given_or_nearer(offset.value())
     decreases best.vector.value().length_squared()
 
     if not sweep(edit best, steps, proof_only(offset.value()), @edges) { return best }
@@ -164,7 +162,7 @@ fn sweep(
   claim if result {
     best.vector.value().length_squared() < start.length_squared()
   } else {
-    every step in steps { is_settled(best.vector.value(), step.vector.value()) }
+    best == old best and every step in steps { is_settled(start, step.vector.value()) }
   }
 
   var has_moved = false
@@ -172,8 +170,7 @@ fn sweep(
     invariant if has_moved {
       best.vector.value().length_squared() < start.length_squared()
     } else {
-      best.vector.value() == start
-        and every i in 0..at { is_settled(start, steps[i].vector.value()) }
+      best == old best and every i in 0..at { is_settled(start, steps[i].vector.value()) }
     }
 
     count = best.steps_to_shorten(step) else continue

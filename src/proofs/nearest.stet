@@ -174,6 +174,19 @@ proof fn no_copy_is_nearer(
   seven_steps_suffice(best.vector.value(), obtuse.edges(), obtuse.counts_for(further))
 }
 
+proof fn settled_copy_is_nearest(obtuse: Frame, edges: SpecBasis, offset: SpecVector, best: Hop) {
+  require obtuse.is_equivalent_to(edges), is_obtuse(obtuse.edges())
+  require best.is_copy_of(offset, edges), no_step_helps(best.vector.value(), obtuse.edges())
+  require best.is_as_given_or_nearer(offset)
+  claim edges.is_nearest(offset, best.shift.value())
+
+  least = best.vector.value().length_squared()
+  prove least == edges.distance_squared(offset, best.shift.value())
+  prove every other: SpecVector { least <= edges.distance_squared(offset, other) } by {
+    no_copy_is_nearer(obtuse, edges, offset, best, other)
+  }
+}
+
 proof fn scaling_keeps_angle(a: SpecVector, b: SpecVector, scale: Int) {
   require a.dot(b) <= 0
   claim a.times(scale).dot(b.times(scale)) <= 0
