@@ -47,6 +47,7 @@ pub fn in_each_dimension(line: PeriodicBox<1>, plane: PeriodicBox<2>, space: Per
 }
 
 fn use_box<n>(box: PeriodicBox<n>) {
+  _ = PeriodicBox(box.edges)
   var tracker = Tracker<n>()
   _ = tracker.follow(box, [0.0; n])
   _ = nearest_links(box, [], [])

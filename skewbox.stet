@@ -121,6 +121,13 @@ pub spec fn Assembly.is_true_to(self, links: [Link<n>]) -> Bool {
 }
 
 fn check_ends(from: Int, to: Int, point_count: Size) {
+  claim succeeds == (0 <= from < point_count and 0 <= to < point_count)
+  claim if fails {
+    fails :no_such_point(point)
+      and not (0 <= point < point_count)
+      and (point == from or point == to)
+  }
+
   for point in [from, to] {
     if not (0 <= point < point_count) { fail Problem.no_such_point(point) }
   }

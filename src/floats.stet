@@ -50,6 +50,10 @@ pub spec fn unit(places: Places) -> Int {
   power(2, max_places - places)
 }
 
+pub spec fn are_finite(coordinates: [F64]) -> Bool {
+  every x in coordinates { x.is_finite() }
+}
+
 pub fn check_finite(coordinates: [F64]) {
   if not coordinates.all(x => x.is_finite()) { fail Problem.not_finite }
 }

@@ -3,7 +3,7 @@
 import big { Integer }
 import ./displacement { Displacement }
 import ./exact { Basis, SpecBasis, Vector, shift_of }
-import ./floats { Places, basis_of, offset_between, unit }
+import ./floats { Places, are_finite, basis_of, offset_between, unit }
 import ./frame { Frame }
 import ./hop { Hop }
 import ./nearest { Superbase }
@@ -54,6 +54,12 @@ pub fn Lattice.displacement(self, from: [F64; 3], to: [F64; 3]) -> Displacement<
     @value().is_nearest(offset_between(from, to), shift_of(result.shift))
   }
 
+  claim if are_finite(from) and are_finite(to) {
+    succeeds or fails :too_far
+  } else {
+    fails :not_finite
+  }
+
   floats.check_finite(from)
   floats.check_finite(to)
   (places, scale) = @units_for(max(floats.places_for(from), floats.places_for(to)))
@@ -85,6 +91,7 @@ fn Lattice.units_for(self, point_places: Places) -> (Places, Integer) {
 
 fn rounded(found: Hop, places: Places) -> Displacement<3> {
   claim if succeeds { shift_of(result.shift) == found.shift.value() }
+  claim succeeds or fails :too_far
 
   Displacement {
     vector: floats.from_units(found.vector, places),

@@ -2,7 +2,10 @@
 
 import math
 import ./displacement { Displacement }
+import ./exact { shift_of }
+import ./floats { are_finite, basis_of, offset_between }
 import ./lattice { Lattice }
+import ./padding { is_padding_of, leading, padded, padded_edges, trimmed }
 import ./problem { Problem }
 import ./shortcut { Shortcut }
 
@@ -11,6 +14,7 @@ const max_float_count = 1 << 53
 
 pub type PeriodicBox<n> { pub readonly edges: [[F64; n]; n], lattice: Lattice, shortcut: Shortcut? }
   where 1 <= n <= 3
+  claim is_padding_of(@lattice.value(), basis_of(@edges), n)
 
 // A copy of a point, and the shift that leads to it from the point as it was given.
 pub data Image<n> { position: [F64; n], shift: [Int; n] }
@@ -19,9 +23,10 @@ pub data Image<n> { position: [F64; n], shift: [Int; n] }
 // is zero, or so near zero that rounding could account for it.
 pub fn PeriodicBox.new(edges: [[F64; n]; n]) -> PeriodicBox<n> fails Problem {
   require 1 <= n <= 3
+  claim if succeeds { identical(result.edges, edges) }
 
-  exact = Lattice(padded_edges(edges))
-  PeriodicBox { edges, shortcut: shortcut_for(exact), lattice: exact }
+  wide = Lattice(padded_edges(edges))
+  PeriodicBox { edges, shortcut: shortcut_for(wide), lattice: wide }
 }
 
 // Returns the shortest edges that repeat space as this box does, shortest first. Each one's shift
@@ -38,8 +43,54 @@ pub fn PeriodicBox.short_edges(self) -> List<Displacement<n>> fails Problem {
 // the opposite shift.
 pub fn PeriodicBox.displacement(self, from: [F64; n], to: [F64; n]) -> Displacement<n>
     fails Problem {
+  claim if succeeds and not @takes_shortcut(from, to) { @is_nearest(from, to, result.shift) }
+
+  claim if are_finite(from) and are_finite(to) {
+    succeeds or fails :too_far
+  } else {
+    fails :not_finite
+  }
+
+  // The prover can't relate arithmetic in floats to exact values, so the rest is left to tests.
+  tested claim if succeeds { result.shift == @exact_displacement(from, to).shift }
+
+  found = @shortcut?.displacement(padded(from, 0.0), padded(to, 0.0))
+    else return @exact_displacement(from, to)
+
+  trimmed<n>(found)
+}
+
+// Whether no copy of `to` is nearer to `from` than the one that this shift leads to, with each
+// float at its exact value. If `to` itself is as near, the shift has to be zero.
+pub spec fn PeriodicBox.is_nearest(self, from: [F64; n], to: [F64; n], shift: [Int]) -> Bool {
+  basis_of(@edges).is_nearest(offset_between(from, to), shift_of(shift))
+}
+
+// Whether the shortcut in floats is sure enough to answer for these points.
+pub spec fn PeriodicBox.takes_shortcut(self, from: [F64; n], to: [F64; n]) -> Bool {
+  @shortcut?.displacement(padded(from, 0.0), padded(to, 0.0)) is not none
+}
+
+fn PeriodicBox.exact_displacement(self, from: [F64; n], to: [F64; n]) -> Displacement<n> {
+  claim if succeeds { @is_nearest(from, to, result.shift) }
+  claim if are_finite(from) and are_finite(to) {
+    succeeds or fails :too_far
+  } else {
+    fails :not_finite
+  }
+
   (start, end) = (padded(from, 0.0), padded(to, 0.0))
-  trimmed<n>(@shortcut?.displacement(start, end) else @lattice.displacement(start, end))
+  found = @lattice.displacement(start, end)
+  spec offset = offset_between(from, to)
+  prove offset_between(start, end) == offset
+  proof padding.trimming_keeps_nearest(
+    @lattice.value(),
+    basis_of(@edges),
+    n,
+    offset,
+    shift_of(found.shift),
+  )
+  trimmed<n>(found)
 }
 
 // Returns the copy of a point that a shift leads to. Its position is worked out exactly, and then
@@ -71,36 +122,6 @@ fn PeriodicBox.shifted_in_floats(self, point: [F64; n], shift: [Int; n]) -> [F64
 }
 
 // A box whose own steps are out of range has no shortcut, but the exact search still works there.
-fn shortcut_for(exact: Lattice) -> Shortcut? {
-  Shortcut.of_box(exact.short_edges(), exact.steps()) catch :too_far { none }
-}
-
-// A box with fewer than three edges gets more, at right angles to it, which no answer ever uses.
-// They're about its size, so that the floats in play stay in the same range.
-fn padded_edges<n>(edges: [[F64; n]; n]) -> [[F64; 3]; 3] {
-  var size = 0.0
-  for edge in edges {
-    for x in edge { size = max(size, x.abs()) }
-  }
-
-  var all = [[0.0; 3]; 3]
-  for axis in 0..n { all[axis] = padded(edges[axis], 0.0) }
-  for axis in n..3 { all[axis][axis] = size }
-  all
-}
-
-fn padded<T: Plain, n>(values: [T; n], zero: T) -> [T; 3] {
-  var all = [zero; 3]
-  for axis in 0..n { all[axis] = values[axis] }
-  all
-}
-
-fn leading<T: Plain, n>(all: [T; 3]) -> [T; n] {
-  var values = [all[0]; n]
-  for axis in 0..n { values[axis] = all[axis] }
-  values
-}
-
-fn trimmed<n>(found: Displacement<3>) -> Displacement<n> {
-  Displacement { vector: leading<F64, n>(found.vector), shift: leading<Int, n>(found.shift) }
+fn shortcut_for(wide: Lattice) -> Shortcut? {
+  Shortcut.of_box(wide.short_edges(), wide.steps()) catch :too_far { none }
 }

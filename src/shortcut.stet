@@ -4,6 +4,7 @@
 
 import vectors { Vec3, vec3 }
 import ./displacement { Displacement }
+import ./floats { are_finite }
 
 // Shifts are added up in floats. With both factors this small, the sums stay under 2^53, and so are
 // exact.
@@ -45,6 +46,8 @@ pub fn Shortcut.of_box(
 // Returns none if it can't be sure. Every test here fails for a NaN, so that includes a point that
 // isn't finite.
 pub fn Shortcut.displacement(self, from: [F64; 3], to: [F64; 3]) -> Displacement<3>? {
+  claim result is none or (are_finite(from) and are_finite(to))
+
   offset = as_vector(to) - as_vector(from)
 
   // Nothing beats a point that's less than half the shortest edge away, which 0.5 here would mean.

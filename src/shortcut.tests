@@ -1,6 +1,5 @@
 // Compares the shortcut with the exact search, on floats that use all of their digits.
 
-import arrays
 import random { Rng }
 import ./lattice { Lattice }
 
@@ -88,10 +87,13 @@ const crystals = [
 fn tilted(edit rng: Rng, crystal: [[F64; 3]; 3]) -> Lattice {
   size = power_of_ten(edit rng, -89.0, 89.0)
   normal = any_vector(edit rng, 1.0)
-  Lattice(arrays.map(crystal, given => {
-    edge = as_vector(given)
-    as_point((edge - normal * (2.0 * edge.dot(normal) / normal.length_squared())) * size)
-  }))
+  var edges = crystal
+  for edit edge in edges {
+    given = as_vector(edge)
+    edge = as_point((given - normal * (2.0 * given.dot(normal) / normal.length_squared())) * size)
+  }
+
+  Lattice(edges)
 }
 
 test "it's never wrong in a crystal, where a point can tie with several copies at once" {

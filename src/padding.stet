@@ -1,0 +1,95 @@
+// Fits one or two dimensions into three, and takes the answers back out.
+
+import ./displacement { Displacement }
+import ./exact { SpecBasis, SpecVector }
+import ./floats { basis_of, vector_of }
+
+// The part of a vector or a shift that's along the first n axes or edges.
+pub spec fn cut(vector: SpecVector, n: Int) -> SpecVector {
+  SpecVector {
+    x: vector.x,
+    y: if n >= 2 { vector.y } else { 0 },
+    z: if n >= 3 { vector.z } else { 0 },
+  }
+}
+
+// Whether `given` is a box of n dimensions, and `wide` only adds edges along the axes that it
+// lacks.
+pub spec fn is_padding_of(wide: SpecBasis, given: SpecBasis, n: Int) -> Bool {
+  zero = SpecVector { x: 0, y: 0, z: 0 }
+  1 <= n <= 3
+    and given == SpecBasis {
+      a: cut(wide.a, n),
+      b: if n >= 2 { cut(wide.b, n) } else { zero },
+      c: if n >= 3 { wide.c } else { zero },
+    }
+    and wide == SpecBasis {
+      a: given.a,
+      b: if n >= 2 { given.b } else { SpecVector { ..zero, y: wide.c.z } },
+      c: if n >= 3 { given.c } else { SpecVector { ..zero, z: wide.c.z } },
+    }
+}
+
+// A box with fewer than three edges gets more, at right angles to it, which no answer ever uses.
+// They're about its size, so that the floats in play stay in the same range.
+pub fn padded_edges<n>(edges: [[F64; n]; n]) -> [[F64; 3]; 3] {
+  require 1 <= n <= 3
+  claim is_padding_of(basis_of(result), basis_of(edges), n)
+
+  var size = 0.0
+  for edge in edges {
+    for x in edge { size = max(size, x.abs()) }
+  }
+
+  var all = [[0.0; 3]; 3]
+  for axis in 0..n { all[axis] = padded(edges[axis], 0.0) }
+  for axis in n..3 { all[axis][axis] = size }
+  all
+}
+
+pub fn padded<T: Plain, n>(values: [T; n], zero: T) -> [T; 3] {
+  var all = [zero; 3]
+  for axis in 0..n { all[axis] = values[axis] }
+  all
+}
+
+pub fn leading<T: Plain, n>(all: [T; 3]) -> [T; n] {
+  var values = [all[0]; n]
+  for axis in 0..n { values[axis] = all[axis] }
+  values
+}
+
+pub fn trimmed<n>(found: Displacement<3>) -> Displacement<n> {
+  Displacement { vector: leading<F64, n>(found.vector), shift: leading<Int, n>(found.shift) }
+}
+
+// An added edge only moves a point out of the box's own line or plane, and so further away.
+proof fn added_edges_never_help(
+  wide: SpecBasis,
+  given: SpecBasis,
+  n: Int,
+  offset: SpecVector,
+  shift: SpecVector,
+) {
+  require is_padding_of(wide, given, n), cut(offset, n) == offset
+  claim given.distance_squared(offset, shift) == wide.distance_squared(offset, cut(shift, n))
+  claim given.distance_squared(offset, cut(shift, n)) <= wide.distance_squared(offset, shift)
+}
+
+pub proof fn trimming_keeps_nearest(
+  wide: SpecBasis,
+  given: SpecBasis,
+  n: Int,
+  offset: SpecVector,
+  shift: SpecVector,
+) {
+  require is_padding_of(wide, given, n), cut(offset, n) == offset, wide.is_nearest(offset, shift)
+  claim given.is_nearest(offset, cut(shift, n))
+
+  added_edges_never_help(wide, given, n, offset, shift)
+  prove every other: SpecVector {
+    wide.distance_squared(offset, shift) <= given.distance_squared(offset, other)
+  } by {
+    added_edges_never_help(wide, given, n, offset, other)
+  }
+}
