@@ -136,12 +136,15 @@ pub fn Basis.travel(self, shift: Vector) -> Vector {
 // edges that were rounded several times.
 const flat_ratio = 1 << 48
 
-pub fn Basis.is_flat(self) -> Bool {
-  spec edges = @value()
-  spec upright = edges.a.length_squared() * edges.b.length_squared() * edges.c.length_squared()
+pub spec fn SpecBasis.is_flat(self) -> Bool {
+  opaque
+  upright = @a.length_squared() * @b.length_squared() * @c.length_squared()
+  @volume() * @volume() * (1 << 96) <= upright
+}
 
-  claim result == (edges.volume() * edges.volume() * (1 << 96) <= upright)
-  claim if edges.volume() == 0 { result }
+pub fn Basis.is_flat(self) -> Bool {
+  claim result == @value().is_flat()
+  claim if @value().volume() == 0 { result }
 
   magnified = @volume().mul_int(flat_ratio)
   upright_squared = @a.length_squared().mul(@b.length_squared()).mul(@c.length_squared())
@@ -196,7 +199,7 @@ proof fn distance_scales(edges: SpecBasis, offset: SpecVector, shift: SpecVector
 }
 
 proof fn scaling_keeps_order(low: Int, high: Int, scale: Int) {
-  require scale > 0
+  require scale != 0
   claim (scale * scale * low <= scale * scale * high) == (low <= high)
 }
 
@@ -220,4 +223,42 @@ pub proof fn scaling_keeps_nearest(
 
   length_scales(offset, scale)
   scaling_keeps_order(offset.length_squared(), least, scale)
+}
+
+pub proof fn no_volume_is_flat(edges: SpecBasis) {
+  require edges.volume() == 0
+  claim edges.is_flat()
+}
+
+proof fn stretching_keeps_ratio(volume: Int, a: Int, b: Int, c: Int, x: Int, y: Int, z: Int) {
+  require x != 0, y != 0, z != 0
+
+  spec stretched = x * y * z * volume
+  claim (stretched * stretched * (1 << 96) <= (x * x * a) * (y * y * b) * (z * z * c))
+    == (volume * volume * (1 << 96) <= a * b * c)
+
+  scaling_keeps_order(volume * volume * (1 << 96), a * b * c, x * y * z)
+}
+
+// Only the angles between its edges make a box flat, and not their lengths.
+pub proof fn stretching_keeps_flatness(edges: SpecBasis, x: Int, y: Int, z: Int) {
+  require x != 0, y != 0, z != 0
+
+  spec stretched = SpecBasis { a: edges.a.times(x), b: edges.b.times(y), c: edges.c.times(z) }
+  claim stretched.is_flat() == edges.is_flat()
+
+  SpecBasis { a, b, c } = edges
+  prove stretched.volume() == x * y * z * edges.volume()
+  length_scales(a, x)
+  length_scales(b, y)
+  length_scales(c, z)
+  stretching_keeps_ratio(
+    edges.volume(),
+    a.length_squared(),
+    b.length_squared(),
+    c.length_squared(),
+    x,
+    y,
+    z,
+  )
 }

@@ -19,7 +19,13 @@ pub type Lattice { places: Places, edges: Basis, short: Frame, superbase: Superb
 pub spec fn Lattice.value(self) -> SpecBasis { @edges.value().times(unit(@places)) }
 
 pub fn Lattice.new(given: [[F64; 3]; 3]) -> Lattice {
-  claim if succeeds { result.value() == basis_of(given) }
+  claim if not (every edge in given { are_finite(edge) }) {
+    fails :not_finite
+  } else if basis_of(given).is_flat() {
+    fails :flat
+  } else {
+    succeeds and result.value() == basis_of(given)
+  }
 
   var places = 0
   for edge in given {
@@ -33,6 +39,8 @@ pub fn Lattice.new(given: [[F64; 3]; 3]) -> Lattice {
     c: floats.to_units(given[2], places),
   }
 
+  prove edges.value().times(unit(places)) == basis_of(given)
+  proof exact.stretching_keeps_flatness(edges.value(), unit(places), unit(places), unit(places))
   if edges.is_flat() { fail Problem.flat }
   short = frame.shorten(edges)
   Lattice { places, edges, short, superbase: Superbase(short, proof_only(edges.value())) }

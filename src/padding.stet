@@ -2,7 +2,7 @@
 
 import ./displacement { Displacement }
 import ./exact { SpecBasis, SpecVector }
-import ./floats { basis_of, vector_of }
+import ./floats { are_finite, basis_of, specks }
 
 // The part of a vector or a shift that's along the first n axes or edges.
 pub spec fn cut(vector: SpecVector, n: Int) -> SpecVector {
@@ -30,11 +30,23 @@ pub spec fn is_padding_of(wide: SpecBasis, given: SpecBasis, n: Int) -> Bool {
     }
 }
 
+// A box of n dimensions with a unit edge along each axis that it lacks. Those add nothing to its
+// volume or its slant.
+pub spec fn solid(given: SpecBasis, n: Int) -> SpecBasis {
+  SpecBasis {
+    a: given.a,
+    b: if n >= 2 { given.b } else { SpecVector { x: 0, y: 1, z: 0 } },
+    c: if n >= 3 { given.c } else { SpecVector { x: 0, y: 0, z: 1 } },
+  }
+}
+
 // A box with fewer than three edges gets more, at right angles to it, which no answer ever uses.
 // They're about its size, so that the floats in play stay in the same range.
 pub fn padded_edges<n>(edges: [[F64; n]; n]) -> [[F64; 3]; 3] {
   require 1 <= n <= 3
   claim is_padding_of(basis_of(result), basis_of(edges), n)
+  claim (every edge in result { are_finite(edge) }) == every edge in edges { are_finite(edge) }
+  claim basis_of(result).is_flat() == solid(basis_of(edges), n).is_flat()
 
   var size = 0.0
   for edge in edges {
@@ -44,6 +56,12 @@ pub fn padded_edges<n>(edges: [[F64; n]; n]) -> [[F64; 3]; 3] {
   var all = [[0.0; 3]; 3]
   for axis in 0..n { all[axis] = padded(edges[axis], 0.0) }
   for axis in n..3 { all[axis][axis] = size }
+  prove is_padding_of(basis_of(all), basis_of(edges), n)
+  prove if specks(size) == 0 {
+    every axis in 0..n { specks(edges[0][axis]) == 0 }
+  }
+
+  proof padding_keeps_flatness(basis_of(all), basis_of(edges), n)
   all
 }
 
@@ -91,5 +109,19 @@ pub proof fn trimming_keeps_nearest(
     wide.distance_squared(offset, shift) <= given.distance_squared(offset, other)
   } by {
     added_edges_never_help(wide, given, n, offset, other)
+  }
+}
+
+proof fn padding_keeps_flatness(wide: SpecBasis, given: SpecBasis, n: Int) {
+  require is_padding_of(wide, given, n)
+  require n == 3 or wide.c.z != 0 or given.a == SpecVector { x: 0, y: 0, z: 0 }
+  claim wide.is_flat() == solid(given, n).is_flat()
+
+  size = wide.c.z
+  if n < 3 and size != 0 {
+    exact.stretching_keeps_flatness(solid(given, n), 1, if n == 1 { size } else { 1 }, size)
+  } else if n < 3 {
+    exact.no_volume_is_flat(wide)
+    exact.no_volume_is_flat(solid(given, n))
   }
 }

@@ -23,7 +23,16 @@ pub data Image<n> { position: [F64; n], shift: [Int; n] }
 // is zero, or so near zero that rounding could account for it.
 pub fn PeriodicBox.new(edges: [[F64; n]; n]) -> PeriodicBox<n> fails Problem {
   require 1 <= n <= 3
-  claim if succeeds { identical(result.edges, edges) }
+  spec given = padding.solid(basis_of(edges), n)
+  claim if not (every edge in edges { are_finite(edge) }) {
+    fails :not_finite
+  } else if given.is_flat() {
+    fails :flat
+  } else {
+    succeeds and identical(result.edges, edges)
+  }
+
+  claim if given.volume() == 0 { fails } by { exact.no_volume_is_flat(given) }
 
   wide = Lattice(padded_edges(edges))
   PeriodicBox { edges, shortcut: shortcut_for(wide), lattice: wide }

@@ -14,6 +14,12 @@ test "boxes that only rounding keeps from being flat are refused" {
   expect PeriodicBox([[1.0, 0.0], [F64(pi).cos(), F64(pi).sin()]]) fails :flat
 }
 
+test "a plane is flat from a slant of 2^48, in any units" {
+  unit = F64(1.0).ldexp(each(-1_074, 0, 900))
+  expect PeriodicBox([[unit, 0.0], [F64((1 << 48) - 1) * unit, unit]]) succeeds
+  expect PeriodicBox([[unit, 0.0], [F64(1 << 48) * unit, unit]]) fails :flat
+}
+
 test "a box isn't flat for being small, large or thin" {
   width: F64 = each(1e-300, 1.0, 1e300)
   height: F64 = each(1e-300, 1.0, 1e300)
