@@ -1,6 +1,6 @@
-// What follows from the claim on `reassemble`, for every loop and not just the ones it looked at.
+// What follows from the claims on the package's calls.
 
-import ./skewbox { Assembly, Leg, Link, PeriodicBox, Tracker, nearest_links, reassemble }
+import ./skewbox { Assembly, Image, Leg, Link, PeriodicBox, nearest_links, reassemble, unwrap }
 import ./src/links as walks { is_walk, total_along }
 
 // In a whole group, a walk's total shift depends only on where it starts and ends.
@@ -20,7 +20,7 @@ proof fn walks_add_up<n>(assembly: Assembly<n>, links: [Link<n>], legs: [Leg], f
   }
 }
 
-// So no loop with a shift is ever missed.
+// So no loop with a shift is ever missed, even one that `reassemble` never looked at.
 pub fn whole_groups_have_no_shifted_loop<n>(
   box: PeriodicBox<n>,
   points: [[F64; n]],
@@ -39,6 +39,26 @@ pub fn whole_groups_have_no_shifted_loop<n>(
   reassemble(box, points, links)
 }
 
+// No copy of a track's point is nearer to the image before it than its own image is.
+pub fn steps_are_shortest<n>(box: PeriodicBox<n>, track: [[F64; n]], at: Size) -> List<Image<n>> {
+  claim if succeeds and 0 < at < track.size and not box.takes_shortcut(track[at - 1], track[at]) {
+    box.is_nearest(track[at - 1], track[at], shift_between(result[at - 1], result[at]))
+  } by {
+    prove box.is_step(track[at - 1], track[at], result[at - 1].shift, result[at].shift)
+    prove box.displacement(track[at - 1], track[at]) returns _
+    prove if box.displacement(track[at - 1], track[at]) returns way {
+      shift_between(result[at - 1], result[at]) == way.shift
+        and box.is_nearest(track[at - 1], track[at], way.shift)
+    }
+  }
+
+  unwrap(box, track)
+}
+
+spec fn shift_between<n>(first: Image<n>, second: Image<n>) -> [Int] {
+  range_list(0, n).map(edge => (second.shift.get(edge) else 0) - (first.shift.get(edge) else 0))
+}
+
 // Generic code is proved only at the sizes that it's called with, so this calls it with all three.
 pub fn in_each_dimension(line: PeriodicBox<1>, plane: PeriodicBox<2>, space: PeriodicBox<3>) {
   use_box(line)
@@ -48,8 +68,7 @@ pub fn in_each_dimension(line: PeriodicBox<1>, plane: PeriodicBox<2>, space: Per
 
 fn use_box<n>(box: PeriodicBox<n>) {
   _ = PeriodicBox(box.edges)
-  var tracker = Tracker<n>()
-  _ = tracker.follow(box, [0.0; n])
+  _ = steps_are_shortest(box, [], 0)
   _ = nearest_links(box, [], [])
   _ = whole_groups_have_no_shifted_loop(box, [], [], [], 0)
 }

@@ -33,8 +33,20 @@ pub data Assembly<n> {
 // Undoes a track's jumps across the walls. The first point stays where it is, and each later one
 // becomes its copy nearest to the one before. For a track that's too long to hold, use a Tracker.
 pub fn unwrap<n>(box: PeriodicBox<n>, track: [[F64; n]]) -> List<Image<n>> fails Problem {
-  var tracker = Tracker<n>.new()
-  track.map(point => tracker.follow(box, point))
+  claim if succeeds {
+    result.size == track.size and tracks.are_unwrapped(result, box, track)
+  }
+
+  var tracker = Tracker<n>.new(), images = List<Image<n>>()
+  images.reserve(track.size)
+  for at, point in track {
+    invariant images.size == at and tracker.has_followed(track, images)
+    invariant tracks.are_unwrapped(images, box, track)
+
+    images.push(tracker.follow(box, point))
+  }
+
+  images
 }
 
 // Makes a link for each pair of point numbers, from the first to the nearest copy of the second.

@@ -113,6 +113,25 @@ pub fn PeriodicBox.image(self, point: [F64; n], shift: [Int; n]) -> Image<n> fai
   Image { position, shift }
 }
 
+// Whether this is what `image` gives for the point, at the shift that it names.
+pub spec fn PeriodicBox.is_copy(self, point: [F64; n], placed: Image<n>) -> Bool {
+  opaque
+  @image(point, placed.shift) returns found and identical(found, placed)
+}
+
+// Whether the shifts of two points differ by the one that `displacement` gives for them.
+pub spec fn PeriodicBox.is_step(
+  self,
+  from: [F64; n],
+  to: [F64; n],
+  before: [Int; n],
+  after: [Int; n],
+) -> Bool {
+  opaque
+  @displacement(from, to) returns way
+    and every edge in 0..n { after[edge] == before[edge] + way.shift[edge] }
+}
+
 // Returns none if the shift or any term is beyond a float's range.
 fn PeriodicBox.shifted_in_floats(self, point: [F64; n], shift: [Int; n]) -> [F64; n]? {
   if not shift.all(count => -max_float_count <= count <= max_float_count) { return none }
