@@ -86,6 +86,11 @@ pub fn reassemble<n>(box: PeriodicBox<n>, points: [[F64; n]], links: [Link<n>]) 
     result.images.size == points.size and result.is_true_to(links)
   }
 
+  claim if succeeds { result.lists_its_groups() }
+  claim if succeeds {
+    every at, image in result.images { box.is_copy(points[at], image) }
+  }
+
   claim if not walks.are_among(links, points.size) {
     fails :no_such_point(point)
       and not (0 <= point < points.size)
@@ -98,15 +103,17 @@ pub fn reassemble<n>(box: PeriodicBox<n>, points: [[F64; n]], links: [Link<n>]) 
   var images = List<Image<n>>()
   for at, node in grown.nodes {
     invariant images.size == at and every i, image in images { image.shift == grown.nodes[i].shift }
+    invariant every i, image in images { box.is_copy(points[i], image) }
 
     images.push(box.image(points[at], node.shift))
   }
 
-  Assembly {
-    images,
-    group_of: grown.nodes.map(node => node.group),
-    groups: groups.of_forest(grown, links),
+  found = groups.of_forest(grown, links)
+  prove every number, group in found {
+    group.members.size > 0 and group.members[0] == grown.roots[number]
   }
+
+  Assembly { images, group_of: grown.nodes.map(node => node.group), groups: found }
 }
 
 // No link leaves a group, every link of a whole group is joined, and every endless group comes with
@@ -129,6 +136,24 @@ pub spec fn Assembly.is_true_to(self, links: [Link<n>]) -> Bool {
           and @group_of.get(reason.start(links)) is some(own)
           and own == number
       }
+    }
+}
+
+// Each group lists exactly its own points, in order, and the first of them stays where it is. The
+// groups are in the order of those first points.
+pub spec fn Assembly.lists_its_groups(self) -> Bool {
+  @group_of.size == @images.size
+    and (every point, number in @group_of {
+      number < @groups.size and @groups[number].members.has(point)
+    })
+    and (every number, group in @groups {
+      (every point in group.members { 0 <= point < @group_of.size and @group_of[point] == number })
+        and groups.is_rising(group.members)
+        and group.members.size > 0
+        and @images[group.members[0]].shift == [0; n]
+    })
+    and every number in 1..@groups.size {
+      @groups[number - 1].members[0] < @groups[number].members[0]
     }
 }
 

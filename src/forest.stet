@@ -34,6 +34,15 @@ pub spec fn Forest.spans(self, links: [Link<n>]) -> Bool {
     }
 }
 
+// Each group's root is its first point and stays where it is, and the roots are in order.
+pub spec fn Forest.is_in_order(self) -> Bool {
+  (every number, root in @roots {
+    @nodes.get(root) is some(node) and node.group == number and node.shift == [0; n]
+  })
+    and (every number in 1..@roots.size { @roots[number - 1] < @roots[number] })
+    and every point, node in @nodes { @roots.get(node.group) is some(root) and root <= point }
+}
+
 // The same is true of the points that have been placed so far.
 spec fn are_rooted<n>(nodes: [Node<n>?], roots: [Int], links: [Link<n>]) -> Bool {
   are_among(links, nodes.size) and every point, slot in nodes {
@@ -76,6 +85,7 @@ spec fn are_exits<n>(legs: [Leg], point: Int, links: [Link<n>]) -> Bool {
 pub fn grow<n>(point_count: Size, links: [Link<n>]) -> Forest<n> {
   proved require are_among(links, point_count)
   claim if succeeds { result.nodes.size == point_count and result.spans(links) }
+  claim if succeeds { result.is_in_order() }
 
   exits = exits_by_point(point_count, links)
   var nodes = List<Node<n>?>.filled(point_count, none), roots = List<Int>()
@@ -83,6 +93,17 @@ pub fn grow<n>(point_count: Size, links: [Link<n>]) -> Forest<n> {
     invariant nodes.size == point_count and are_rooted(nodes, roots, links)
     invariant every link in links { group_at(nodes, link.from) == group_at(nodes, link.to) }
     invariant every earlier in 0..point { nodes[earlier] is not none }
+    invariant every number, root in roots {
+      0 <= root < point
+        and nodes[root] is some(node)
+        and node.group == number
+        and node.shift == [0; n]
+    }
+
+    invariant every number in 1..roots.size { roots[number - 1] < roots[number] }
+    invariant every other, slot in nodes {
+      if slot is some(node) { roots[node.group] <= other }
+    }
 
     if nodes[point] is not none { continue }
     nodes[point] = Node { group: roots.size, shift: [0; n], arrival: none, depth: 0 }
@@ -122,7 +143,7 @@ fn spread<n>(
   proved require are_rooted(nodes, roots, links), group_at(nodes, root) != unplaced
   proved require every link in links { is_covered(link, nodes, [root]) }
   claim if succeeds {
-    are_rooted(nodes, roots, links) and keeps_placed(old nodes, nodes)
+    are_rooted(nodes, roots, links) and only_adds_to(group_at(old nodes, root), old nodes, nodes)
   }
 
   claim if succeeds {
@@ -139,8 +160,11 @@ fn spread<n>(
   }
 }
 
-spec fn keeps_placed<n>(before: [Node<n>?], after: [Node<n>?]) -> Bool {
-  before.size == after.size and every point, slot in before { slot is none or after[point] == slot }
+// Whether the only change is that more points were placed in this group.
+spec fn only_adds_to<n>(group: Int, before: [Node<n>?], after: [Node<n>?]) -> Bool {
+  before.size == after.size and every point, slot in before {
+    after[point] == slot or (slot is none and group_at(after, point) == group)
+  }
 }
 
 fn place_neighbors<n>(
@@ -155,7 +179,7 @@ fn place_neighbors<n>(
   proved require every other in waiting.items() { group_at(nodes, other) == group_at(nodes, point) }
   proved require every link in links { is_covered(link, nodes, [point] + waiting.items()) }
   claim if succeeds {
-    are_rooted(nodes, roots, links) and keeps_placed(old nodes, nodes)
+    are_rooted(nodes, roots, links) and only_adds_to(group_at(old nodes, point), old nodes, nodes)
   }
 
   claim if succeeds {
@@ -168,7 +192,7 @@ fn place_neighbors<n>(
 
   here = nodes[point] else panic("a point is placed before it waits")
   for at, leg in legs {
-    invariant are_rooted(nodes, roots, links) and keeps_placed(old nodes, nodes)
+    invariant are_rooted(nodes, roots, links) and only_adds_to(here.group, old nodes, nodes)
     invariant every other in waiting.items() { group_at(nodes, other) == here.group }
     invariant every link in links { is_covered(link, nodes, [point] + waiting.items()) }
     invariant every done in legs[..at] { group_at(nodes, done.end(links)) != unplaced }

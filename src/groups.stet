@@ -1,6 +1,6 @@
 // Decides which linked groups are whole and which are endless. It needs only the links' shifts.
 
-import ./forest { Forest }
+import ./forest { Forest, Node }
 import ./links { Leg, Link, is_walk, total_along }
 import ./problem { Problem }
 
@@ -34,6 +34,19 @@ spec fn is_in_group<n>(point: Int, group: Int, grown: Forest<n>) -> Bool {
   0 <= point < grown.nodes.size and grown.nodes[point].group == group
 }
 
+// Whether these are exactly the points of a group, in order.
+pub spec fn are_members<n>(points: [Int], group: Int, nodes: [Node<n>]) -> Bool {
+  (every point in points { 0 <= point < nodes.size and nodes[point].group == group })
+    and (every point, node in nodes { node.group != group or points.has(point) })
+    and is_rising(points)
+}
+
+pub spec fn is_rising(numbers: [Int]) -> Bool {
+  every later in 0..numbers.size {
+    every earlier in 0..later { numbers[earlier] < numbers[later] }
+  }
+}
+
 // Whether each endless group has its loop, and the links that were checked are joined in the
 // others.
 spec fn are_justified<n>(
@@ -59,12 +72,22 @@ pub fn of_forest<n>(grown: Forest<n>, links: [Link<n>]) -> List<Group<n>> {
     result.size == grown.roots.size and are_justified(result, links, grown, links)
   }
 
+  claim if succeeds {
+    every number, group in result { are_members(group.members, number, grown.nodes) }
+  }
+
   var members = List.filled(grown.roots.size, List<Int>())
-  for point, node in grown.nodes { members[node.group].push(point) }
+  for point, node in grown.nodes {
+    invariant members.size == grown.roots.size
+    invariant every number, points in members { are_members(points, number, grown.nodes[..point]) }
+
+    members[node.group].push(point)
+  }
 
   var found = members.map(points => Group<n> { members: points, extent: :whole })
   for at, link in links {
     invariant found.size == grown.roots.size and are_justified(found, links[..at], grown, links)
+    invariant every number, group in found { are_members(group.members, number, grown.nodes) }
 
     edit group = found[grown.nodes[link.from].group]
     if group.extent is :whole and loop_through(at, grown, links) is some(reason) {
