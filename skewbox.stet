@@ -86,7 +86,10 @@ pub fn reassemble<n>(box: PeriodicBox<n>, points: [[F64; n]], links: [Link<n>]) 
     result.images.size == points.size and result.is_true_to(links)
   }
 
-  claim if succeeds { result.lists_its_groups() }
+  claim if succeeds {
+    result.lists_its_groups() and result.has_connected_groups(links)
+  }
+
   claim if succeeds {
     every at, image in result.images { box.is_copy(points[at], image) }
   }
@@ -111,6 +114,13 @@ pub fn reassemble<n>(box: PeriodicBox<n>, points: [[F64; n]], links: [Link<n>]) 
   found = groups.of_forest(grown, links)
   prove every number, group in found {
     group.members.size > 0 and group.members[0] == grown.roots[number]
+  }
+
+  prove images.map(image => image.shift) == grown.shifts()
+  prove every point, node in grown.nodes {
+    walks.are_connected(grown.roots[node.group], point, grown.shifts(), links)
+  } by {
+    forest.hangs_from_root(grown, links, point)
   }
 
   Assembly { images, group_of: grown.nodes.map(node => node.group), groups: found }
@@ -155,6 +165,16 @@ pub spec fn Assembly.lists_its_groups(self) -> Bool {
     and every number in 1..@groups.size {
       @groups[number - 1].members[0] < @groups[number].members[0]
     }
+}
+
+// Each group, even an endless one, is laid out in one piece: links that are joined lead from its
+// first point to each of the others. So points that aren't linked never share a group.
+pub spec fn Assembly.has_connected_groups(self, links: [Link<n>]) -> Bool {
+  every point, number in @group_of {
+    @groups.get(number) is some(group)
+      and group.members.first() is some(first)
+      and walks.are_connected(first, point, @images.map(image => image.shift), links)
+  }
 }
 
 fn check_ends(from: Int, to: Int, point_count: Size) {

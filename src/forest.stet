@@ -1,7 +1,7 @@
 // Spreads out along the links from the first point of each group, and shifts each point that it
 // reaches so as to join the link that it came by.
 
-import ./links { Leg, Link, are_among }
+import ./links { Leg, Link, Route, are_among, are_connected, is_joined_walk }
 import ./shifts
 
 // `arrival` is the leg by which the point was reached, and `depth` counts the legs from its group's
@@ -210,4 +210,36 @@ fn Node.after(self, leg: Leg, links: [Link<n>]) -> Node<n> {
   step = links[leg.link].shift
   shift = if leg.is_forward { shifts.plus(@shift, step) } else { shifts.minus(@shift, step) }
   Node { group: @group, shift, arrival: leg, depth: @depth + 1 }
+}
+
+pub spec fn Forest.shifts(self) -> [[Int; n]] { @nodes.map(node => node.shift) }
+
+// Returns the legs by which a point was reached from its group's root.
+spec fn route_to<n>(grown: Forest<n>, links: [Link<n>], point: Int) -> Route {
+  require grown.spans(links), 0 <= point < grown.nodes.size
+  claim is_joined_walk(
+    result.legs,
+    grown.roots[grown.nodes[point].group],
+    point,
+    grown.shifts(),
+    links,
+  )
+  decreases grown.nodes[point].depth
+
+  leg = grown.nodes[point].arrival else return Route { legs: [] }
+  Route { legs: route_to(grown, links, leg.start(links)).legs + [leg] }
+}
+
+pub proof fn hangs_from_root<n>(grown: Forest<n>, links: [Link<n>], point: Int) {
+  require grown.spans(links), 0 <= point < grown.nodes.size
+  claim are_connected(grown.roots[grown.nodes[point].group], point, grown.shifts(), links)
+
+  route = route_to(grown, links, point)
+  prove is_joined_walk(
+    route.legs,
+    grown.roots[grown.nodes[point].group],
+    point,
+    grown.shifts(),
+    links,
+  )
 }

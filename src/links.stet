@@ -41,3 +41,30 @@ pub spec fn is_walk<n>(legs: [Leg], from: Int, to: Int, links: [Link<n>]) -> Boo
     and legs[legs.size - 1].end(links) == to
     and every i in 1..legs.size { legs[i - 1].end(links) == legs[i].start(links) }
 }
+
+// Whether a link leads to the very copy that was chosen, given a shift for each point.
+pub spec fn Link.is_joined(self, shifts: [[Int; n]]) -> Bool {
+  shifts.get(@from) is some(from)
+    and shifts.get(@to) is some(to)
+    and every edge in 0..n { from[edge] + @shift[edge] == to[edge] }
+}
+
+// A walk of any length.
+pub spec data Route { legs: [Leg] }
+
+pub spec fn is_joined_walk<n>(
+  legs: [Leg],
+  from: Int,
+  to: Int,
+  shifts: [[Int; n]],
+  links: [Link<n>],
+) -> Bool {
+  if legs.size == 0 { return from == to }
+  is_walk(legs, from, to, links) and every leg in legs { links[leg.link].is_joined(shifts) }
+}
+
+// Whether the chosen copies of two points are in one piece, so that joined links lead between them.
+pub spec fn are_connected<n>(from: Int, to: Int, shifts: [[Int; n]], links: [Link<n>]) -> Bool {
+  opaque
+  any route: Route { is_joined_walk(route.legs, from, to, shifts, links) }
+}

@@ -22,6 +22,16 @@ test "a chain that meets its own copy is endless, and its tail isn't part of the
   ]
 }
 
+test "an endless chain is laid out in one piece, and a molecule beside it is still whole" {
+  box = PeriodicBox([[10.0]])
+  points = [[9.0], [0.5], [2.0], [9.5], [14.0], [-4.0]]
+  links = nearest_links(box, points, [(0, 2), (1, 3), (2, 4), (4, 5), (5, 0)])
+  Assembly { images, groups, .. } = reassemble(box, points, links)
+  expect groups.map(group => group.members) == [[0, 2, 4, 5], [1, 3]]
+  expect groups.map(group => group.extent is :whole) == [false, true]
+  expect images.map(image => image.position[0]) == [9.0, 0.5, 12.0, -0.5, 14.0, 6.0]
+}
+
 test "a chain that's many boxes long is whole, if it has ends" {
   box = PeriodicBox([[10.0]])
   points = List.filled_by(100, at => [F64(at * 3 % 10)])
@@ -128,6 +138,7 @@ test "groups match a plain search" (wraps: [[Count; 3]; point_count], plans: Lis
   Assembly { images, group_of, groups } = reassemble(box, points.map(point => floats(point)), links)
   expect groups.map(group => group.members[0]).is_sorted()
   expect groups.sum(group => group.members.size) == point_count
+  joined = links.filter(link => plus(images[link.from].shift, link.shift) == images[link.to].shift)
   for at, point in points {
     reached = walkable(at, links)
     group = groups[group_of[at]]
@@ -136,6 +147,10 @@ test "groups match a plain search" (wraps: [[Count; 3]; point_count], plans: Lis
     expect (group.extent is :whole) == reached.all(copies => copies.size < 2)
     expect images[at].position == floats(plain.copy_of(point, images[at].shift))
     expect images[group.members[0]].shift == [0; 3]
+
+    // Even an endless group is in one piece, so the links that are joined reach all of it.
+    piece = walkable(at, joined)
+    expect group.members.all(i => piece[i].size == 1)
     match group.extent {
       :whole => {
         expect group.members.all(i => reached[i].has(minus(images[i].shift, images[at].shift)))
