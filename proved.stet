@@ -67,7 +67,7 @@ pub fn in_each_dimension(line: PeriodicBox<1>, plane: PeriodicBox<2>, space: Per
 }
 
 fn use_box<n>(box: PeriodicBox<n>) {
-  _ = PeriodicBox(box.edges)
+  _ = PeriodicBox(box.edges).short_edges()
   _ = steps_are_shortest(box, [], 0)
   _ = nearest_links(box, [], [])
   _ = whole_groups_have_no_shifted_loop(box, [], [], [], 0)

@@ -47,6 +47,9 @@ pub fn Lattice.new(given: [[F64; 3]; 3]) -> Lattice {
 }
 
 pub fn Lattice.short_edges(self) -> [Displacement<3>; 3] {
+  claim if succeeds { displacement.shifts_of(result).volume().abs() == 1 }
+  claim succeeds or fails :too_far
+
   [rounded(@short.a, @places), rounded(@short.b, @places), rounded(@short.c, @places)]
 }
 

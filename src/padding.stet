@@ -1,7 +1,7 @@
 // Fits one or two dimensions into three, and takes the answers back out.
 
 import ./displacement { Displacement }
-import ./exact { SpecBasis, SpecVector }
+import ./exact { SpecBasis, SpecVector, shift_of }
 import ./floats { are_finite, basis_of, specks }
 
 // The part of a vector or a shift that's along the first n axes or edges.
@@ -78,6 +78,8 @@ pub fn leading<T: Plain, n>(all: [T; 3]) -> [T; n] {
 }
 
 pub fn trimmed<n>(found: Displacement<3>) -> Displacement<n> {
+  claim shift_of(result.shift) == cut(shift_of(found.shift), n)
+
   Displacement { vector: leading<F64, n>(found.vector), shift: leading<Int, n>(found.shift) }
 }
 
@@ -123,5 +125,36 @@ proof fn padding_keeps_flatness(wide: SpecBasis, given: SpecBasis, n: Int) {
   } else if n < 3 {
     exact.no_volume_is_flat(wide)
     exact.no_volume_is_flat(solid(given, n))
+  }
+}
+
+proof fn factor_of_one(factor: Int, other: Int) {
+  claim if (factor * other).abs() == 1 { factor.abs() == 1 }
+}
+
+// If n of the three shifts use no added edge, their volume in n dimensions is a factor of the
+// whole.
+pub proof fn own_shifts_enclose_one_box(all: SpecBasis, own: SpecBasis, n: Int) {
+  require 1 <= n <= 3, all.volume().abs() == 1
+  require cut(own.a, n) == own.a, cut(own.b, n) == own.b
+  require match n {
+    1 => own.a == all.a or own.a == all.b or own.a == all.c
+    2 => (own.a, own.b) == (all.a, all.b)
+      or (own.a, own.b) == (all.a, all.c)
+      or (own.a, own.b) == (all.b, all.c)
+    else => own == all
+  }
+
+  claim solid(own, n).volume().abs() == 1
+
+  SpecBasis { a, b, c } = all
+  if n == 1 {
+    factor_of_one(own.a.x, b.y * c.z - b.z * c.y)
+    factor_of_one(own.a.x, a.y * c.z - a.z * c.y)
+    factor_of_one(own.a.x, a.y * b.z - a.z * b.y)
+  } else if n == 2 {
+    factor_of_one(solid(own, n).volume(), a.z)
+    factor_of_one(solid(own, n).volume(), b.z)
+    factor_of_one(solid(own, n).volume(), c.z)
   }
 }

@@ -1,7 +1,7 @@
 // The box that users hold, in one, two or three dimensions.
 
 import math
-import ./displacement { Displacement }
+import ./displacement { Displacement, shifts_of }
 import ./exact { shift_of }
 import ./floats { are_finite, basis_of, offset_between }
 import ./lattice { Lattice }
@@ -41,9 +41,16 @@ pub fn PeriodicBox.new(edges: [[F64; n]; n]) -> PeriodicBox<n> fails Problem {
 // Returns the shortest edges that repeat space as this box does, shortest first. Each one's shift
 // says how it's made from the given edges. Their handedness may differ from the box's.
 pub fn PeriodicBox.short_edges(self) -> List<Displacement<n>> fails Problem {
-  @lattice.short_edges()
-    .filter(edge => edge.shift[n..].all(count => count == 0))
-    .map(edge => trimmed<n>(edge))
+  // The shifts enclose exactly one box, so no copy is gained or lost.
+  claim if succeeds and result.size == n { padding.solid(shifts_of(result), n).volume().abs() == 1 }
+
+  all = @lattice.short_edges()
+  own = all.filter(edge => edge.shift[n..].all(count => count == 0)).map(edge => trimmed<n>(edge))
+  proof if own.size == n {
+    padding.own_shifts_enclose_one_box(shifts_of(all), shifts_of(own), n)
+  }
+
+  own
 }
 
 // Returns the way from `from` to the nearest copy of `to`. Neither has to be inside the box.

@@ -1,6 +1,6 @@
 import math { pi }
 import skewbox { Displacement, PeriodicBox }
-import ./model { Recipe, floats, squared, volume }
+import ./model { Model, Recipe, Small, floats, squared, volume }
 
 test "flat boxes are refused" {
   expect PeriodicBox([[0.0]]) fails :flat
@@ -61,4 +61,22 @@ test "short edges are equivalent to the given ones, and none could be shorter" (
   expect plain.copies_within([0; 3], squared(a)) == [[0, 0, 0]]
   expect plain.copies_within([0; 3], squared(b)).all(v => axes.all(axis => volume(a, v, axis) == 0))
   expect plain.copies_within([0; 3], squared(c)).all(v => volume(a, b, v) == 0)
+}
+
+test "the same is true in a plane" (a: [Small; 2], b: [Small; 2], slant: i16) {
+  first = [a[0] + 3, a[1], 0]
+  second = [b[0] + slant * first[0], b[1] + 3 + slant * first[1], 0]
+  if volume(first, second, [0, 0, 1]) == 0 { return }
+
+  // The model's third edge is too long to matter.
+  plain = Model { edges: [first, second, [0, 0, 100]] }
+  edges = [[F64(first[0]), F64(first[1])], [F64(second[0]), F64(second[1])]]
+  short = PeriodicBox(edges).short_edges()
+  shifts = short.map(edge => [edge.shift[0], edge.shift[1], 0])
+  vectors = shifts.map(shift => plain.copy_of([0; 3], shift))
+  expect short.map(edge => edge.vector) == vectors.map(v => [F64(v[0]), F64(v[1])])
+  expect short.size == 2 and volume(shifts[0], shifts[1], [0, 0, 1]).abs() == 1
+  expect plain.copies_within([0; 3], squared(vectors[0])) == [[0, 0, 0]]
+  expect plain.copies_within([0; 3], squared(vectors[1]))
+    .all(v => volume(vectors[0], v, [0, 0, 1]) == 0)
 }
