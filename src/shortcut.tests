@@ -113,7 +113,7 @@ test "it's never wrong in a crystal, where a point can tie with several copies a
 }
 
 test "a box that floats can't be trusted with has no shortcut" {
-  (size, slant): (F64, F64) = each((1e-100, 0.0), (1e100, 0.0), (1.0, 1e8))
+  (size, slant): (F64, F64) = each((1e-100, 0.0), (1e100, 0.0), (1.0, 1e8), (1.0, -1e8))
   exact = Lattice([[size, 0.0, 0.0], [slant, size, 0.0], [0.0, 0.0, size]])
   expect Shortcut.of_box(exact.short_edges(), exact.steps()) is none
 }

@@ -59,6 +59,12 @@ test "a copy's position is rounded only once" {
   expect box.image([0.1, 0.0], [1 - 3 * rows, rows]).position == [1.1, F64(rows)]
 }
 
+test "a copy's position uses every digit of a shift that a float can't hold" {
+  sign = each(-1, 1)
+  limit = F64(sign * (1 << 53))
+  expect PeriodicBox([[1.0]]).image([-limit], [sign * ((1 << 53) + 1)]).position == [F64(sign)]
+}
+
 test "a copy is refused only if it's beyond the largest float" {
   box = PeriodicBox([[1e308]])
   expect box.image([-1e308], [2]).position == [1e308]
