@@ -46,10 +46,6 @@ pub fn steps_are_shortest<n>(box: PeriodicBox<n>, track: [[F64; n]], at: Size) -
   } by {
     prove box.is_step(track[at - 1], track[at], result[at - 1].shift, result[at].shift)
     prove box.displacement(track[at - 1], track[at]) returns _
-    prove if box.displacement(track[at - 1], track[at]) returns way {
-      shift_between(result[at - 1], result[at]) == way.shift
-        and box.is_nearest(track[at - 1], track[at], way.shift)
-    }
   }
 
   unwrap(box, track)

@@ -41,7 +41,6 @@ pub fn unwrap<n>(box: PeriodicBox<n>, track: [[F64; n]]) -> List<Image<n>> fails
   images.reserve(track.size)
   for at, point in track {
     invariant images.size == at and tracker.has_followed(track, images)
-    invariant tracks.are_unwrapped(images, box, track)
 
     images.push(tracker.follow(box, point))
   }
@@ -106,7 +105,6 @@ pub fn reassemble<n>(box: PeriodicBox<n>, points: [[F64; n]], links: [Link<n>]) 
   var images = List<Image<n>>()
   for at, node in grown.nodes {
     invariant images.size == at and every i, image in images { image.shift == grown.nodes[i].shift }
-    invariant every i, image in images { box.is_copy(points[i], image) }
 
     images.push(box.image(points[at], node.shift))
   }

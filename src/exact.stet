@@ -195,6 +195,8 @@ proof fn distance_scales(edges: SpecBasis, offset: SpecVector, shift: SpecVector
 
   way = offset.plus(edges.travel(shift))
   prove offset.times(scale).plus(edges.times(scale).travel(shift)) == way.times(scale)
+
+  // This keeps the prover from multiplying out the whole square.
   length_scales(way, scale)
 }
 
@@ -221,7 +223,6 @@ pub proof fn scaling_keeps_nearest(
     scaling_keeps_order(least, edges.distance_squared(offset, other), scale)
   }
 
-  length_scales(offset, scale)
   scaling_keeps_order(offset.length_squared(), least, scale)
 }
 

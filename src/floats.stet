@@ -98,7 +98,6 @@ fn units(x: F64, places: Places) -> Integer {
     big.exponents_add(2, zeros, max_places - places)
   }
 
-  prove digits * power(2, zeros) * unit(places) == specks(x)
   Integer.from_int(digits).shl(zeros)
 }
 

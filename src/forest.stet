@@ -154,6 +154,8 @@ fn spread<n>(
   waiting.push_back(root)
   while waiting.pop_front() is some(point) {
     invariant every other in waiting.items() { group_at(nodes, other) == group_at(old nodes, root) }
+
+    // So once no point is waiting, no link leaves the group.
     invariant every link in links { is_covered(link, nodes, waiting.items()) }
 
     place_neighbors(edit nodes, edit waiting, point, exits[point], links, roots)

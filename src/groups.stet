@@ -78,7 +78,6 @@ pub fn of_forest<n>(grown: Forest<n>, links: [Link<n>]) -> List<Group<n>> {
 
   var members = List.filled(grown.roots.size, List<Int>())
   for point, node in grown.nodes {
-    invariant members.size == grown.roots.size
     invariant every number, points in members { are_members(points, number, grown.nodes[..point]) }
 
     members[node.group].push(point)
@@ -87,7 +86,6 @@ pub fn of_forest<n>(grown: Forest<n>, links: [Link<n>]) -> List<Group<n>> {
   var found = members.map(points => Group<n> { members: points, extent: :whole })
   for at, link in links {
     invariant found.size == grown.roots.size and are_justified(found, links[..at], grown, links)
-    invariant every number, group in found { are_members(group.members, number, grown.nodes) }
 
     edit group = found[grown.nodes[link.from].group]
     if group.extent is :whole and loop_through(at, grown, links) is some(reason) {

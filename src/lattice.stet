@@ -39,7 +39,6 @@ pub fn Lattice.new(given: [[F64; 3]; 3]) -> Lattice {
     c: floats.to_units(given[2], places),
   }
 
-  prove edges.value().times(unit(places)) == basis_of(given)
   proof exact.stretching_keeps_flatness(edges.value(), unit(places), unit(places), unit(places))
   if edges.is_flat() { fail Problem.flat }
   short = frame.shorten(edges)

@@ -127,6 +127,7 @@ pub fn Superbase.nearest_copy(self, offset: Vector) -> Hop {
   steps = @steps()
   var best = Hop { vector: offset, shift: Vector(0, 0, 0) }
   loop {
+    // Every move gains something, so the point as it was given wins a tie.
     invariant best.is_as_given_or_nearer(offset.value())
     decreases best.vector.value().length_squared()
 
@@ -166,13 +167,7 @@ fn sweep(
   }
 
   var has_moved = false
-  for at, step in steps {
-    invariant if has_moved {
-      best.vector.value().length_squared() < start.length_squared()
-    } else {
-      best == old best and every i in 0..at { is_settled(start, steps[i].vector.value()) }
-    }
-
+  for step in steps {
     count = best.steps_to_shorten(step) else continue
     best = best.after_steps(count, step)
     has_moved = true

@@ -106,7 +106,6 @@ pub proof fn trimming_keeps_nearest(
   require is_padding_of(wide, given, n), cut(offset, n) == offset, wide.is_nearest(offset, shift)
   claim given.is_nearest(offset, cut(shift, n))
 
-  added_edges_never_help(wide, given, n, offset, shift)
   prove every other: SpecVector {
     wide.distance_squared(offset, shift) <= given.distance_squared(offset, other)
   } by {
@@ -123,6 +122,7 @@ proof fn padding_keeps_flatness(wide: SpecBasis, given: SpecBasis, n: Int) {
   if n < 3 and size != 0 {
     exact.stretching_keeps_flatness(solid(given, n), 1, if n == 1 { size } else { 1 }, size)
   } else if n < 3 {
+    // An added edge has no length only if the given ones have none, and then both boxes are flat.
     exact.no_volume_is_flat(wide)
     exact.no_volume_is_flat(solid(given, n))
   }

@@ -132,7 +132,6 @@ proof fn products_are_settled(vector: SpecVector, edges: SpecBasis) {
 
   SpecBasis { a, b, c } = edges
   p = products(vector, edges)
-  prove p.a + p.b + p.c + p.d == 0
 
   // The four vectors add up to zero, so each step's length follows from the products of pairs.
   prove a.length_squared() == p.ab + p.ac + p.ad
@@ -181,7 +180,6 @@ proof fn settled_copy_is_nearest(obtuse: Frame, edges: SpecBasis, offset: SpecVe
   claim edges.is_nearest(offset, best.shift.value())
 
   least = best.vector.value().length_squared()
-  prove least == edges.distance_squared(offset, best.shift.value())
   prove every other: SpecVector { least <= edges.distance_squared(offset, other) } by {
     no_copy_is_nearer(obtuse, edges, offset, best, other)
   }
