@@ -54,24 +54,41 @@ Positions and short edges are rounded once. A displacement's vector may be off b
 On one core, bench/main.stet makes a box in about 20 µs. A displacement takes 60 ns, or 3 µs at a tie. Linking and reassembling a million points with three million links takes a second and 300 MB.
 
 ## What's proved
-For the exact arithmetic, on whole numbers of any size:
-- A box with no volume is found to be flat.
-- The short edges give exactly the same copies as yours. They're in order of length, and none gets shorter by adding or subtracting those before it.
-- The exact search's shift leads to the copy that it found, and no other shift leads to a nearer one.
-- The shortening and the search both end.
+These hold in one, two and three dimensions, with each of your floats at its exact value. They cover the calls that return, so they don't rule out a panic.
 
-For calls that succeed, in one, two and three dimensions:
+**Boxes**
+- `PeriodicBox(edges)` is refused exactly when the box is flat or isn't finite, with the reason listed above. So a box with no volume is never accepted.
+- If `short_edges` gives one edge for each dimension, their shifts lead to exactly the same copies as your edges. That it gives that many is only tested.
+
+**Displacements**
+- When the exact search answers, no other shift leads to a nearer copy, and the point as you gave it wins a tie. **The proof stops at the shortcut in floats, which gives most answers and is only tested.** The prover can't relate its arithmetic to exact values.
+- A point is refused as `:not_finite` exactly when it isn't finite, shortcut or not. The only other refusal is `:too_far`.
+
+**Tracks and links,** when the call succeeds
+- `unwrap` gives an image for each point, in order, and the first has no shift. Each later shift is the one before plus the one that `displacement` gives, so a step is a shortest one whenever that is. A tracker takes the same steps.
+- `nearest_links` gives a link for each pair, in order, with the shift that `displacement` gives.
+- Each image from `unwrap`, a tracker or `reassemble` is what `box.image` gives for that point and shift.
+
+**Groups,** when `reassemble` succeeds
+- Two points share a group exactly when links lead from one to the other.
 - A group is called endless exactly when some loop of its links has a nonzero total shift. The loop that's reported is such a loop, with its true total.
-- A link's ends are in the same group, by `group_of`. In a whole group, their shifts differ by exactly the link's.
-- A tracker's shift grows by exactly the shift that `displacement` gives for each step.
+- In a whole group, the shifts of each link's ends differ by exactly the link's. Even an endless group is one piece, in which such links lead from its first point to every other.
+- Each group's `members` are exactly its points, in order, and the first has no shift. Groups are in the order of their first points.
 
-A tracker is also proved to stay as it was when it refuses a point.
+**Refusals**
+- `reassemble` and `nearest_links` never accept a link to a point that's missing. `reassemble` then fails with a missing point's number, and any number that `nearest_links` reports is one too.
+- A tracker stays as it was when it refuses a point.
+
+**Inside, on whole numbers of any size**
+- The short edges are in order of length, and none gets shorter by adding or subtracting those before it.
+- The shortening and the exact search both end.
 
 ## What's only tested
-- **The shortcut in floats, which gives most displacements.** It's compared with the exact search, down to points within a rounding error of a tie, and the two together are compared with a plain model that tries every nearby copy.
-- Converting floats to whole numbers and back, fitting one or two dimensions into three, and every position and vector that's returned as floats.
-- That no equivalent edges at all are shorter, and the rules for ties.
-- That `unwrap` follows each point in order, that a group holds only points that are linked together, and its list of `members`.
-- That good input is answered, and other input fails as listed above.
+- **The shortcut in floats.** It's compared with the exact search in slanted boxes and in crystals, down to points within a rounding error of a tie. Each of its answers there also has to be further from a tie than rounding could reach. Its limits are proved to fit the error bound in its comments, but that bound was worked out by hand. The two searches together are compared with a plain model that tries every nearby copy.
+- Every position, vector and length that's returned as floats.
+- That `short_edges` keeps the shortest first, and that no equivalent edges at all are shorter.
+- That swapping two points gives the opposite shift, and that a reported loop passes no point twice.
+- That good points and links are answered, and `:too_far` is given only as listed above.
 
-A box of more than three dimensions, or of none, is the caller's mistake, which a `require` stops.
+## What's checked at run time
+A box of more than three dimensions, or of none, is the caller's mistake, which a `require` stops. An index or a sum that isn't proved safe is checked, so a bug there would panic and not give a wrong answer.
