@@ -50,6 +50,23 @@ test "a tie is broken exactly in a hexagonal box, whose edges differ in length o
   expect box.displacement(from, to).shift == [0, -1]
 }
 
+test "a point is no distance from its own copy" {
+  box = PeriodicBox([[2.7, 0.1], [6.3, 13.1]])
+  expect box.displacement([0.0, 0.0], [6.3, 13.1])
+    == Displacement { vector: [0.0, 0.0], shift: [0, -1] }
+}
+
+test "a point that's only almost a copy is some way off" {
+  // The float 10.1 is a little less than 10 plus the float 0.1. Neither subtraction here rounds.
+  expect PeriodicBox([[10.0]]).displacement([0.1], [10.1]).vector == [F64(10.1) - 10.0 - 0.1]
+}
+
+test "a very short displacement points toward its copy" {
+  box = PeriodicBox([[2.7, 0.1], [0.3, 13.1]])
+  found = box.displacement([0.0, 0.0], [13.8, 13.6])
+  expect found.vector == box.image([13.8, 13.6], found.shift).position
+}
+
 test "a shift is exact beyond what a float can count" {
   expect PeriodicBox([[3.0]]).displacement([0.0], [1e18])
     == Displacement { vector: [1.0], shift: [-333_333_333_333_333_333] }
