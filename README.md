@@ -49,9 +49,9 @@ A call fails with a `Problem`:
 ## Exactness and speed
 Each float is taken at its exact value, and rounding never decides a shift. A shortcut in floats answers when one copy is clearly the nearest. Otherwise an exact search in big integers does.
 
-Positions and short edges are rounded once. A displacement's vector may be off by 1e-13 of the distance between the points as you gave them.
+Positions and short edges are rounded once. A displacement's vector is off by at most 1e-10 of its own length, so it's zero exactly when one point is a copy of the other. It's also off by at most 1e-13 of the distance between the points as you gave them.
 
-On one core, bench/main.stet makes a box in about 20 µs. A displacement takes 60 ns, or 3 µs at a tie. Linking and reassembling a million points with three million links takes a second and 300 MB.
+On one core, bench/main.stet makes a box in about 20 µs. A displacement takes 60 ns, or 300 ns if the copy is a thousand times nearer than the point as given, or 3 µs at a tie. Linking and reassembling a million points with three million links takes a second and 300 MB.
 
 ## What's proved
 These hold in one, two and three dimensions, with each of your floats at its exact value. They cover the calls that return, so they don't rule out a panic.

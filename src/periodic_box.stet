@@ -7,7 +7,7 @@ import ./floats { are_finite, basis_of, offset_between }
 import ./lattice { Lattice }
 import ./padding { is_padding_of, leading, padded, padded_edges, trimmed }
 import ./problem { Problem }
-import ./shortcut { Shortcut }
+import ./shortcut { Shortcut, has_lost_digits }
 
 // A float can hold every whole number up to this one.
 const max_float_count = 1 << 53
@@ -70,10 +70,7 @@ pub fn PeriodicBox.displacement(self, from: [F64; n], to: [F64; n]) -> Displacem
   // The prover can't relate arithmetic in floats to exact values, so the rest is left to tests.
   tested claim if succeeds { result.shift == @exact_displacement(from, to).shift }
 
-  found = @shortcut?.displacement(padded(from, 0.0), padded(to, 0.0))
-    else return @exact_displacement(from, to)
-
-  trimmed<n>(found)
+  @quick_displacement(from, to) else @exact_displacement(from, to)
 }
 
 // Whether no copy of `to` is nearer to `from` than the one that this shift leads to, with each
@@ -84,7 +81,17 @@ pub spec fn PeriodicBox.is_nearest(self, from: [F64; n], to: [F64; n], shift: [I
 
 // Whether the shortcut in floats is sure enough to answer for these points.
 pub spec fn PeriodicBox.takes_shortcut(self, from: [F64; n], to: [F64; n]) -> Bool {
-  @shortcut?.displacement(padded(from, 0.0), padded(to, 0.0)) is not none
+  @quick_displacement(from, to) is not none
+}
+
+fn PeriodicBox.quick_displacement(self, from: [F64; n], to: [F64; n]) -> Displacement<n>? {
+  claim result is none or (are_finite(from) and are_finite(to))
+
+  (start, end) = (padded(from, 0.0), padded(to, 0.0))
+  found = try @shortcut?.displacement(start, end)
+  way = trimmed<n>(found)
+  if not has_lost_digits(found.vector, start, end) { return way }
+  Displacement { ..way, vector: try @vector_to_copy(from, to, way.shift) }
 }
 
 fn PeriodicBox.exact_displacement(self, from: [F64; n], to: [F64; n]) -> Displacement<n> {
@@ -114,7 +121,7 @@ fn PeriodicBox.exact_displacement(self, from: [F64; n], to: [F64; n]) -> Displac
 pub fn PeriodicBox.image(self, point: [F64; n], shift: [Int; n]) -> Image<n> fails Problem {
   claim if succeeds { result.shift == shift }
 
-  position = @shifted_in_floats(point, shift)
+  position = @vector_to_copy([0.0; n], point, shift)
     else leading<F64, n>(@lattice.shifted(padded(point, 0.0), padded(shift, 0)))
 
   Image { position, shift }
@@ -139,21 +146,23 @@ pub spec fn PeriodicBox.is_step(
     and every edge in 0..n { after[edge] == before[edge] + way.shift[edge] }
 }
 
-// Returns none if the shift or any term is beyond a float's range.
-fn PeriodicBox.shifted_in_floats(self, point: [F64; n], shift: [Int; n]) -> [F64; n]? {
+// Returns the vector from `from` to a copy of `to`, rounded once, or none if the shift or any term
+// is beyond a float's range.
+fn PeriodicBox.vector_to_copy(self, from: [F64; n], to: [F64; n], shift: [Int; n]) -> [F64; n]? {
   if not shift.all(count => -max_float_count <= count <= max_float_count) { return none }
 
-  var position = point
+  var vector = [0.0; n]
   for axis in 0..n {
-    var terms = [point[axis]; n + 1], counts = [1.0; n + 1]
+    var terms = [0.0; n + 2], counts = [1.0; n + 2]
     for edge in 0..n {
       (terms[edge], counts[edge]) = (@edges[edge][axis], F64(shift[edge]))
     }
 
-    position[axis] = math.exact_dot(terms, counts)
+    (terms[n], terms[n + 1]) = (to[axis], -from[axis])
+    vector[axis] = math.exact_dot(terms, counts)
   }
 
-  if position.all(x => x.is_finite()) { position } else { none }
+  if vector.all(x => x.is_finite()) { vector } else { none }
 }
 
 // A box whose own steps are out of range has no shortcut, but the exact search still works there.

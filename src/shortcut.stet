@@ -20,6 +20,10 @@ const max_sweeps = 4
 // covered, times the step's span. This is over a hundred times their total.
 const rounding_margin = 1e-12
 
+// A vector is off by under 1e-13 of the distance between the points as they were given. So it keeps
+// ten digits if it's at least this much of that distance.
+const min_remainder = 1e-3
+
 // The limits above fit together as their comments say.
 claim 3 * max_count * max_count + 7 * max_sweeps * max_count < 1 << 53
 claim min_span * min_span * min_span >= 1e-290 and max_span * max_span * max_span <= 1e290
@@ -77,6 +81,13 @@ pub fn Shortcut.displacement(self, from: [F64; 3], to: [F64; 3]) -> Displacement
   }
 
   none
+}
+
+// Whether the shifts cancelled so much of the way that the shortcut's vector may be mostly
+// rounding. Its shift is right even so.
+pub fn has_lost_digits(vector: [F64; 3], from: [F64; 3], to: [F64; 3]) -> Bool {
+  offset = as_vector(to) - as_vector(from)
+  as_vector(vector).length_squared() < min_remainder * min_remainder * offset.length_squared()
 }
 
 fn as_steps<n>(repeats: [Displacement<3>; n]) -> [Step; n]? {
