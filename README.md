@@ -58,7 +58,7 @@ These hold in one, two and three dimensions, with each of your floats at its exa
 
 **Boxes**
 - `PeriodicBox(edges)` is refused exactly when the box is flat or isn't finite, with the reason listed above. So a box with no volume is never accepted.
-- If `short_edges` gives one edge for each dimension, their shifts lead to exactly the same copies as your edges. That it gives that many is only tested.
+- When `short_edges` succeeds, it gives one edge for each dimension, and their shifts lead to exactly the same copies as your edges.
 
 **Displacements**
 - When the exact search answers, no other shift leads to a nearer copy, and the point as you gave it wins a tie. **The proof stops at the shortcut in floats, which gives most answers and is only tested.** The prover can't relate its arithmetic to exact values.

@@ -2,6 +2,9 @@
 
 import ./exact { Basis, SpecBasis, SpecVector, Vector }
 import ./hop { Hop, is_settled }
+import ./padding { is_added, is_own, is_split, keeps_apart, respects_padding }
+
+part proofs/frame
 
 pub data Frame { a: Hop, b: Hop, c: Hop }
 
@@ -37,6 +40,7 @@ pub spec fn is_short(edges: SpecBasis) -> Bool {
 pub fn shorten(edges: Basis) -> Frame {
   claim result.is_equivalent_to(edges.value())
   claim is_short(result.edges())
+  claim respects_padding(result.shifts(), edges.value())
   claim terminates
 
   var frame = Frame {
@@ -46,6 +50,7 @@ pub fn shorten(edges: Basis) -> Frame {
   }
 
   loop {
+    invariant respects_padding(frame.shifts(), edges.value())
     decreases frame.bulk()
 
     frame = frame.improved(proof_only(edges.value())) else return frame
@@ -59,18 +64,21 @@ spec fn Frame.bulk(self) -> Int {
 
 // Puts two edges in order or shortens one, or returns none if there's nothing left to do.
 fn Frame.improved(self, edges: ProofOnly<SpecBasis>) -> Frame? {
-  proved require @is_equivalent_to(edges)
+  proved require @is_equivalent_to(edges), respects_padding(@shifts(), edges)
   claim if result is some(next) {
     next.is_equivalent_to(edges) and next.bulk() < @bulk()
   } else {
     is_short(@edges())
   }
 
+  claim if result is some(next) { respects_padding(next.shifts(), edges) }
+
   Frame { a, b, c } = self
   if is_shorter(b, a) { return Frame { a: b, b: a, c } }
   if is_shorter(c, b) { return Frame { a, b: c, c: b } }
   if b.steps_to_shorten(a) is some(count) {
     proof exact.shears_keep_volume(@shifts(), a.shift.value(), count.value())
+    proof second_stays_apart(self, edges, count.value())
     return Frame { a, b: b.after_steps(count, a), c }
   }
 
@@ -82,6 +90,7 @@ fn Frame.improved(self, edges: ProofOnly<SpecBasis>) -> Frame? {
 
     if c.steps_to_shorten(step) is some(count) {
       proof exact.shears_keep_volume(@shifts(), step.shift.value(), count.value())
+      proof third_stays_apart(self, edges, at, count.value())
       return Frame { a, b, c: c.after_steps(count, step) }
     }
   }

@@ -7,12 +7,14 @@ import ./floats { Places, are_finite, basis_of, offset_between, unit }
 import ./frame { Frame }
 import ./hop { Hop }
 import ./nearest { Superbase }
+import ./padding { respects_padding }
 import ./problem { Problem }
 
 // Its vectors count units of 2^-places.
 pub type Lattice { places: Places, edges: Basis, short: Frame, superbase: Superbase }
   claim @edges.value().volume() != 0
   claim @short.is_equivalent_to(@edges.value()) and frame.is_short(@short.edges())
+  claim respects_padding(@short.shifts(), @edges.value())
   claim @superbase.edges == @edges.value()
 
 // The exact value of its edges.
@@ -47,8 +49,10 @@ pub fn Lattice.new(given: [[F64; 3]; 3]) -> Lattice {
 
 pub fn Lattice.short_edges(self) -> [Displacement<3>; 3] {
   claim if succeeds { displacement.shifts_of(result).volume().abs() == 1 }
+  claim if succeeds { respects_padding(displacement.shifts_of(result), @value()) }
   claim succeeds or fails :too_far
 
+  proof padding.scaling_respects_padding(@short.shifts(), @edges.value(), unit(@places))
   [rounded(@short.a, @places), rounded(@short.b, @places), rounded(@short.c, @places)]
 }
 

@@ -30,6 +30,36 @@ pub spec fn is_padding_of(wide: SpecBasis, given: SpecBasis, n: Int) -> Bool {
     }
 }
 
+// Whether a shift uses only the first n edges, which are the box's own.
+pub spec fn is_own(shift: SpecVector, n: Int) -> Bool { cut(shift, n) == shift }
+
+// Whether it uses only the edges that were added.
+pub spec fn is_added(shift: SpecVector, n: Int) -> Bool {
+  cut(shift, n) == SpecVector { x: 0, y: 0, z: 0 }
+}
+
+// Whether none of these shifts mixes the box's own edges with added ones.
+pub spec fn keeps_apart(shifts: SpecBasis, n: Int) -> Bool {
+  (is_own(shifts.a, n) or is_added(shifts.a, n))
+    and (is_own(shifts.b, n) or is_added(shifts.b, n))
+    and (is_own(shifts.c, n) or is_added(shifts.c, n))
+}
+
+// Whether the first n edges lie along the first n axes, and the others along the rest.
+pub spec fn is_split(edges: SpecBasis, n: Int) -> Bool {
+  is_own(edges.a, n)
+    and (if n >= 2 { is_own(edges.b, n) } else { is_added(edges.b, n) })
+    and (n >= 3 or is_added(edges.c, n))
+}
+
+// Whether these shifts keep a box's own edges apart from added ones, however many it has.
+pub spec fn respects_padding(shifts: SpecBasis, edges: SpecBasis) -> Bool {
+  opaque
+  every n in 1..=3 {
+    if is_split(edges, n) { keeps_apart(shifts, n) }
+  }
+}
+
 // A box of n dimensions with a unit edge along each axis that it lacks. Those add nothing to its
 // volume or its slant.
 pub spec fn solid(given: SpecBasis, n: Int) -> SpecBasis {
@@ -126,6 +156,29 @@ proof fn padding_keeps_flatness(wide: SpecBasis, given: SpecBasis, n: Int) {
     exact.no_volume_is_flat(wide)
     exact.no_volume_is_flat(solid(given, n))
   }
+}
+
+proof fn scaling_keeps_kind(vector: SpecVector, n: Int, scale: Int) {
+  require scale > 0
+  claim is_own(vector.times(scale), n) == is_own(vector, n)
+  claim is_added(vector.times(scale), n) == is_added(vector, n)
+}
+
+pub proof fn scaling_respects_padding(shifts: SpecBasis, edges: SpecBasis, scale: Int) {
+  require respects_padding(shifts, edges), scale > 0
+  claim respects_padding(shifts, edges.times(scale))
+
+  prove every n in 1..=3 { is_split(edges.times(scale), n) == is_split(edges, n) } by {
+    scaling_keeps_kind(edges.a, n, scale)
+    scaling_keeps_kind(edges.b, n, scale)
+    scaling_keeps_kind(edges.c, n, scale)
+  }
+}
+
+// With more or fewer than n of the box's own, the shifts would enclose nothing.
+pub proof fn own_shifts_are_counted(shifts: SpecBasis, n: Int) {
+  require 1 <= n <= 3, keeps_apart(shifts, n), shifts.volume() != 0
+  claim Int(is_own(shifts.a, n)) + Int(is_own(shifts.b, n)) + Int(is_own(shifts.c, n)) == n
 }
 
 proof fn factor_of_one(factor: Int, other: Int) {

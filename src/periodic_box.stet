@@ -42,13 +42,16 @@ pub fn PeriodicBox.new(edges: [[F64; n]; n]) -> PeriodicBox<n> fails Problem {
 // says how it's made from the given edges. Their handedness may differ from the box's.
 pub fn PeriodicBox.short_edges(self) -> List<Displacement<n>> fails Problem {
   // The shifts enclose exactly one box, so no copy is gained or lost.
-  claim if succeeds and result.size == n { padding.solid(shifts_of(result), n).volume().abs() == 1 }
+  claim if succeeds {
+    result.size == n and padding.solid(shifts_of(result), n).volume().abs() == 1
+  }
 
   all = @lattice.short_edges()
   own = all.filter(edge => edge.shift[n..].all(count => count == 0)).map(edge => trimmed<n>(edge))
-  proof if own.size == n {
-    padding.own_shifts_enclose_one_box(shifts_of(all), shifts_of(own), n)
-  }
+  prove padding.keeps_apart(shifts_of(all), n)
+  proof padding.own_shifts_are_counted(shifts_of(all), n)
+  prove own.size == n
+  proof padding.own_shifts_enclose_one_box(shifts_of(all), shifts_of(own), n)
 
   own
 }
