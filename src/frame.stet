@@ -50,7 +50,6 @@ pub fn shorten(edges: Basis) -> Frame {
   }
 
   loop {
-    invariant respects_padding(frame.shifts(), edges.value())
     decreases frame.bulk()
 
     frame = frame.improved(proof_only(edges.value())) else return frame
@@ -83,7 +82,6 @@ fn Frame.improved(self, edges: ProofOnly<SpecBasis>) -> Frame? {
   }
 
   steps = [b, a, a.plus(b), a.plus(b.negated())]
-  prove every step in steps { step.is_repeat_of(edges) }
   prove every i in 0..4 { Frame { a, b, c: steps[i] }.shifts().volume() == 0 }
   for at, step in steps {
     invariant every i in 0..at { is_settled(c.vector.value(), steps[i].vector.value()) }

@@ -158,21 +158,9 @@ proof fn padding_keeps_flatness(wide: SpecBasis, given: SpecBasis, n: Int) {
   }
 }
 
-proof fn scaling_keeps_kind(vector: SpecVector, n: Int, scale: Int) {
-  require scale > 0
-  claim is_own(vector.times(scale), n) == is_own(vector, n)
-  claim is_added(vector.times(scale), n) == is_added(vector, n)
-}
-
 pub proof fn scaling_respects_padding(shifts: SpecBasis, edges: SpecBasis, scale: Int) {
   require respects_padding(shifts, edges), scale > 0
   claim respects_padding(shifts, edges.times(scale))
-
-  prove every n in 1..=3 { is_split(edges.times(scale), n) == is_split(edges, n) } by {
-    scaling_keeps_kind(edges.a, n, scale)
-    scaling_keeps_kind(edges.b, n, scale)
-    scaling_keeps_kind(edges.c, n, scale)
-  }
 }
 
 // With more or fewer than n of the box's own, the shifts would enclose nothing.

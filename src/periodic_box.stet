@@ -48,6 +48,8 @@ pub fn PeriodicBox.short_edges(self) -> List<Displacement<n>> fails Problem {
 
   all = @lattice.short_edges()
   own = all.filter(edge => edge.shift[n..].all(count => count == 0)).map(edge => trimmed<n>(edge))
+
+  // No edge mixes the box's own with added ones, so the filter drops just those that were added.
   prove padding.keeps_apart(shifts_of(all), n)
   proof padding.own_shifts_are_counted(shifts_of(all), n)
   prove own.size == n
