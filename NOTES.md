@@ -1,9 +1,12 @@
 # Notes
 
 ## Open questions
-- **How flat is flat?** The edges (0.1, 0.2, 0.3), (0.4, 0.5, 0.6) and (0.7, 0.8, 0.9) lie in a plane, but as floats they enclose a sliver that only rounding made. So a box counts as flat when its volume is at most 2^-48 (about 3.6e-15) of the product of its edges' lengths. Should only a volume of exactly zero be refused?
+- **How flat is flat?** The edges (0.1, 0.2, 0.3), (0.4, 0.5, 0.6) and (0.7, 0.8, 0.9) lie in a plane, but as floats they enclose a sliver that only rounding made. So a box counts as flat when its volume is at most 2^-48 (about 3.6e-15) of the product of its edges' lengths. That limit errs both ways. It refuses (1, 0, 0), (2e7, 1, 0) and (2e7, 0, 1), which repeat space exactly as a unit cube does. And it accepts a flat cell that's worked out from three angles of 120°, since the usual formula's square root turns rounding into a height of 3e-8. Should only a volume of exactly zero be refused, or should the caller choose the limit?
 - **How many dimensions?** The spec speaks of materials and patterns, so a box has one, two or three.
 - **Which copy does a link reach?** The spec doesn't say. It's the nearest, unless the link gives its own shift.
+- **Should a tie be refused in a link or a track?** At exactly half a box, the point as given wins, so the result depends on which copy the caller wrote. In a line of length 10, a ring through 0, 2 and 5 is whole, and one through 0, 2 and -5 is endless. Refusing would show that it's a guess, but would turn away crystals that are two sites wide.
+- **May a box change during a track?** It does in a simulation at constant pressure. Here it mustn't, and a tracker doesn't check: if a point has crossed 100 walls and the box grows from 10 to 10.1, its image jumps by 10. A tracker could refuse a new box, which means storing the old one, or add up its steps, which gives up whole shifts.
+- **Is speed worth more than a proof of rule 1?** The shortcut in floats is kept, since the exact search takes about 70 times as long. README.md says where that leaves the proof. Dropping the shortcut would close the gap, and rewriting it in fixed-point integers might.
 
 ## Rules that must always hold
 1. No other copy of a point is nearer than the one that I'm given.
@@ -16,8 +19,9 @@
 
 ## Other rules
 - Among equally near copies, the point as it was given wins. Otherwise the choice is arbitrary but repeatable, and swapping the two points gives the opposite shift.
-- The short edges come shortest first, and their handedness may differ from the box's.
-- A box doesn't change during a track.
+- The short edges come shortest first, and their handedness may differ from the box's. The order is by exact length, so in a near tie their rounded `length()`s can be out of order in the last digit.
+- `length()` is infinite for a vector that's longer than the largest float.
+- A track's single step, and a reported loop's total, each have to fit in an Int too, or the call fails with `:too_far`.
 - The first point of a track or a group stays where it is.
 - Groups are in the order of their first points, and members in the order given. A point with no links is a whole group.
 - A link can be walked either way, may be repeated, and may join a point to its own copy.

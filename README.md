@@ -1,5 +1,5 @@
 # skewbox
-Geometry in a slanted box that repeats forever, in one, two or three dimensions. It finds the truly nearest copy of a point however slanted the box is, unwraps tracks that jumped across the walls, and reassembles linked groups or reports that they go on forever.
+Geometry in a slanted box that repeats forever, in one, two or three dimensions. It finds the truly nearest copy of a point in any box that isn't all but flat, unwraps tracks that jumped across the walls, and reassembles linked groups or reports that they go on forever.
 
 Add it to a program with `stet add DIR geometry/skewbox`, where DIR is this folder.
 
@@ -85,7 +85,7 @@ These hold in one, two and three dimensions, with each of your floats at its exa
 
 ## What's only tested
 - **The shortcut in floats.** It's compared with the exact search in slanted boxes and in crystals, down to points within a rounding error of a tie. Each of its answers there also has to be further from a tie than rounding could reach. Its limits are proved to fit the error bound in its comments, but that bound was worked out by hand. The two searches together are compared with a plain model that tries every nearby copy.
-- Every position, vector and length that's returned as floats.
+- Every position, vector and length that's returned as floats. Positions and vectors are compared with exact whole numbers, down to a point and its own copy.
 - That `short_edges` keeps the shortest first, and that no equivalent edges at all are shorter.
 - That swapping two points gives the opposite shift, and that a reported loop passes no point twice.
 - That good points and links are answered, and `:too_far` is given only as listed above.
