@@ -1,7 +1,6 @@
 // Checks the floats that come back, in boxes whose coordinates use all of a float's digits. Those
 // are whole numbers of some unit, so Ints give the exact answers.
 
-import arrays
 import random { Rng }
 import skewbox { PeriodicBox }
 
@@ -20,7 +19,11 @@ fn moved<n>(point: [Int; n], shift: [Int; n], edges: [[Int; n]; n]) -> [Int; n] 
   sum
 }
 
-fn as_floats<n>(vector: [Int; n], unit: F64) -> [F64; n] { arrays.map(vector, x => F64(x) * unit) }
+fn as_floats<n>(vector: [Int; n], unit: F64) -> [F64; n] {
+  var point = [0.0; n]
+  for axis in 0..n { point[axis] = F64(vector[axis]) * unit }
+  point
+}
 
 // A point that floats can hold, which is anything from no distance to a whole box from this one.
 fn any_point_near<n>(edit rng: Rng, site: [Int; n]) -> [Int; n] {
@@ -34,9 +37,13 @@ fn any_point_near<n>(edit rng: Rng, site: [Int; n]) -> [Int; n] {
 }
 
 fn check_box<n>(edit rng: Rng, unit: F64) {
-  var edges = [[0; n]; n]
-  for edit edge in edges { edge = any_vector<n>(edit rng, 1 << 53) }
-  box = PeriodicBox(arrays.map(edges, edge => as_floats(edge, unit)))
+  var edges = [[0; n]; n], given = [[0.0; n]; n]
+  for edge in 0..n {
+    edges[edge] = any_vector<n>(edit rng, 1 << 53)
+    given[edge] = as_floats(edges[edge], unit)
+  }
+
+  box = PeriodicBox(given)
   for short in box.short_edges() {
     expect short.vector == as_floats(moved([0; n], short.shift, edges), unit)
   }
