@@ -1,6 +1,8 @@
 // What follows from the claims on the package's calls.
 
-import ./skewbox { Assembly, Image, Leg, Link, PeriodicBox, nearest_links, reassemble, unwrap }
+import ./skewbox {
+  Assembly, Image, Leg, Link, PeriodicBox, Tracker, nearest_links, reassemble, unwrap,
+}
 import ./src/links as walks { is_walk, total_along }
 
 // In a whole group, a walk's total shift depends only on where it starts and ends.
@@ -51,6 +53,50 @@ pub fn steps_are_shortest<n>(box: PeriodicBox<n>, track: [[F64; n]], at: Size) -
   unwrap(box, track)
 }
 
+pub data Call<n> { box: PeriodicBox<n>, point: [F64; n] }
+pub data Accepted<n> { box: PeriodicBox<n>, point: [F64; n], image: Image<n> }
+pub data Run<n> { tracker: Tracker<n>, track: List<Accepted<n>> }
+
+// Makes any calls of a new tracker, and carries on after each refusal. Whatever their boxes, the
+// images are all copies in one box, and each step between them is a shortest one there.
+pub fn tracks_stay_in_one_box<n>(calls: [Call<n>]) -> Run<n> {
+  claim every stop in result.track {
+    stop.box.edges == result.track[0].box.edges and stop.box.is_copy(stop.point, stop.image)
+  }
+
+  claim every at in 1..result.track.size {
+    is_shortest_in(result.track[0].box, result.track[at - 1], result.track[at])
+  }
+
+  var tracker = Tracker<n>.new(), track = List<Accepted<n>>()
+  for call in calls {
+    image = tracker.follow(call.box, call.point) catch _ { continue }
+    track.push(Accepted { box: call.box, point: call.point, image })
+  }
+
+  Run { tracker, track }
+}
+
+// Whether the step is a shortest one in this box. The proof stops at the shortcut.
+spec fn is_shortest_in<n>(box: PeriodicBox<n>, from: Accepted<n>, to: Accepted<n>) -> Bool {
+  to.box.takes_shortcut(from.point, to.point)
+    or box.is_nearest(from.point, to.point, shift_between(from.image, to.image))
+}
+
+// After any calls, a tracker refuses a box exactly when its edges differ from those in which it
+// first accepted a point, whatever point comes with it.
+pub fn only_other_boxes_are_refused<n>(earlier: [Call<n>], next: Call<n>) -> Bool {
+  claim result
+
+  var run = tracks_stay_in_one_box(earlier)
+  is_other_box = run.track.first() is some(first) and first.box.edges != next.box.edges
+  _ = run.tracker.follow(next.box, next.point) catch problem {
+    return (problem is :box_changed) == is_other_box
+  }
+
+  not is_other_box
+}
+
 spec fn shift_between<n>(first: Image<n>, second: Image<n>) -> [Int] {
   range_list(0, n).map(edge => (second.shift.get(edge) else 0) - (first.shift.get(edge) else 0))
 }
@@ -65,6 +111,7 @@ pub fn in_each_dimension(line: PeriodicBox<1>, plane: PeriodicBox<2>, space: Per
 fn use_box<n>(box: PeriodicBox<n>) {
   _ = PeriodicBox(box.edges).short_edges()
   _ = steps_are_shortest(box, [], 0)
+  _ = only_other_boxes_are_refused([], Call { box, point: [0.0; n] })
   _ = nearest_links(box, [], [])
   _ = whole_groups_have_no_shifted_loop(box, [], [], [], 0)
 }

@@ -1,6 +1,7 @@
 // Tracks that are given more than one box.
 
 import skewbox { Image, PeriodicBox, Tracker }
+import ./model { Axis, Model, Recipe, floats, minus, plus, squared }
 
 fn line(length: F64) -> PeriodicBox<1> { PeriodicBox([[length]]) }
 fn slanted() -> PeriodicBox<2> { PeriodicBox([[10.0, 0.0], [5.0, 8.0]]) }
@@ -64,4 +65,50 @@ test "a box that differs only in its third edge is refused" {
   expect tracker.follow(taller, [1.0, 1.0, 1.0]) fails :box_changed
   expect tracker.follow(cube, [1.0, 1.0, 1.0])
     == Image { position: [1.0, 1.0, 11.0], shift: [0, 0, 1] }
+}
+
+// Ways for a frame's box to differ from the run's. Some of them repeat space as it does.
+type Change = same | dented(Axis, Axis) | reversed(Axis) | swapped(Axis, Axis) | flipped(Axis, Axis)
+
+// A frame with no point stands for one whose point isn't finite.
+data Frame { change: Change, point: [i8; 3]? }
+
+fn changed(plain: Model, change: Change) -> Model {
+  var edges = plain.edges
+  match change {
+    :same => {}
+    :dented(edge, axis) => edges[edge][axis] += 1
+    :reversed(edge) => edges[edge] = minus([0; 3], edges[edge])
+    :swapped(edge, other) => edges.swap(edge, other)
+    :flipped(edge, along) => edges[edge] = plus(edges[edge], edges[along])
+  }
+
+  Model { edges }
+}
+
+test "whatever the boxes, a track is of copies in the first, and each step is a shortest one" (
+  recipe: Recipe,
+  frames: List<Frame>,
+) {
+  var tracker = Tracker<3>(), home: Model? = none, last: [Int; 3]? = none
+  for frame in frames {
+    plain = changed(recipe.model(), frame.change)
+    box = plain.box() else continue
+    point = frame.point.map(p => [Int(p[0]), p[1], p[2]])
+    given = point.map(p => floats(p)) else [F64.nan(); 3]
+    if home is some(first) and first != plain {
+      expect tracker.follow(box, given) fails :box_changed
+    } else if point is some(good) {
+      image = tracker.follow(box, given)
+      here = plain.copy_of(good, image.shift)
+      expect image.position == floats(here)
+
+      step = minus(here, last else good)
+      expect plain.copies_within(step, squared(step)) == []
+      expect last is not none or here == good
+      (home, last) = (plain, here)
+    } else {
+      expect tracker.follow(box, given) fails :not_finite
+    }
+  }
 }
