@@ -3,6 +3,7 @@
 import ./skewbox {
   Assembly, Image, Leg, Link, PeriodicBox, Tracker, nearest_links, reassemble, unwrap,
 }
+import ./src/floats { basis_of, specks }
 import ./src/links as walks { is_walk, total_along }
 
 // In a whole group, a walk's total shift depends only on where it starts and ends.
@@ -60,27 +61,82 @@ pub data Run<n> { tracker: Tracker<n>, track: List<Accepted<n>> }
 // Makes any calls of a new tracker, and carries on after each refusal. Whatever their boxes, the
 // images are all copies in one box, and each step between them is a shortest one there.
 pub fn tracks_stay_in_one_box<n>(calls: [Call<n>]) -> Run<n> {
-  claim every stop in result.track {
-    stop.box.edges == result.track[0].box.edges and stop.box.is_copy(stop.point, stop.image)
-  }
-
+  claim every stop in result.track { is_copy_in(result.track[0].box, stop) }
   claim every at in 1..result.track.size {
     is_shortest_in(result.track[0].box, result.track[at - 1], result.track[at])
   }
 
+  claim is_at_end(result.tracker, result.track)
+
   var tracker = Tracker<n>.new(), track = List<Accepted<n>>()
   for call in calls {
+    invariant is_at_end(tracker, track)
+    invariant every stop in track { is_copy_in(track[0].box, stop) }
+    invariant every at in 1..track.size { is_shortest_in(track[0].box, track[at - 1], track[at]) }
+
     image = tracker.follow(call.box, call.point) catch _ { continue }
-    track.push(Accepted { box: call.box, point: call.point, image })
+    next = Accepted { box: call.box, point: call.point, image }
+    prove is_copy_in(next.box, next)
+    prove if track.size > 0 {
+      is_copy_in(track[0].box, next) and is_shortest_in(track[0].box, track[track.size - 1], next)
+    } by {
+      steps_carry_over(track[0].box, track[track.size - 1], next)
+    }
+
+    track.push(next)
   }
 
   Run { tracker, track }
 }
 
+// Whether the image is a copy of its point, in a box with this one's edges.
+spec fn is_copy_in<n>(box: PeriodicBox<n>, stop: Accepted<n>) -> Bool {
+  opaque
+  stop.box.edges == box.edges and stop.box.is_copy(stop.point, stop.image)
+}
+
 // Whether the step is a shortest one in this box. The proof stops at the shortcut.
 spec fn is_shortest_in<n>(box: PeriodicBox<n>, from: Accepted<n>, to: Accepted<n>) -> Bool {
+  opaque
   to.box.takes_shortcut(from.point, to.point)
     or box.is_nearest(from.point, to.point, shift_between(from.image, to.image))
+}
+
+spec fn is_at_end<n>(tracker: Tracker<n>, track: [Accepted<n>]) -> Bool {
+  last = track.last() else return tracker.is_new()
+  tracker.is_at(last.box, last.point, last.image)
+}
+
+// A step that's taken in an equal box is as good as one in the first.
+proof fn steps_carry_over<n>(first: PeriodicBox<n>, from: Accepted<n>, to: Accepted<n>) {
+  require is_copy_in(first, from), from.box.edges == to.box.edges
+  require to.box.is_copy(to.point, to.image)
+  require to.box.is_step(from.point, to.point, from.image.shift, to.image.shift)
+  claim is_copy_in(first, to) and is_shortest_in(first, from, to)
+
+  prove from.box.edges == first.edges
+  prove to.box.edges == first.edges
+
+  equal_edges_make_one_basis(to.box.edges, first.edges)
+  prove to.box.displacement(from.point, to.point) returns _
+  prove is_shortest_in(to.box, from, to)
+}
+
+// Edges that are equal as floats have the same exact value, though their zeros may differ in sign.
+proof fn equal_edges_make_one_basis<n>(first: [[F64; n]; n], second: [[F64; n]; n]) {
+  require first == second
+  claim basis_of(first) == basis_of(second)
+
+  prove every edge in 0..n {
+    every axis in 0..n { specks(first[edge][axis]) == specks(second[edge][axis]) }
+  } by {
+    equal_floats_have_equal_specks(first[edge][axis], second[edge][axis])
+  }
+}
+
+proof fn equal_floats_have_equal_specks(x: F64, y: F64) {
+  require x == y
+  claim specks(x) == specks(y)
 }
 
 // After any calls, a tracker refuses a box exactly when its edges differ from those in which it
@@ -89,6 +145,7 @@ pub fn only_other_boxes_are_refused<n>(earlier: [Call<n>], next: Call<n>) -> Boo
   claim result
 
   var run = tracks_stay_in_one_box(earlier)
+  prove if run.track.last() is some(last) { last.box.edges == run.track[0].box.edges }
   is_other_box = run.track.first() is some(first) and first.box.edges != next.box.edges
   _ = run.tracker.follow(next.box, next.point) catch problem {
     return (problem is :box_changed) == is_other_box

@@ -37,10 +37,12 @@ pub fn unwrap<n>(box: PeriodicBox<n>, track: [[F64; n]]) -> List<Image<n>> fails
     result.size == track.size and tracks.are_unwrapped(result, box, track)
   }
 
+  claim never fails :box_changed
+
   var tracker = Tracker<n>.new(), images = List<Image<n>>()
   images.reserve(track.size)
   for at, point in track {
-    invariant images.size == at and tracker.has_followed(track, images)
+    invariant images.size == at and tracker.has_followed(box, track, images)
 
     images.push(tracker.follow(box, point))
   }

@@ -15,6 +15,7 @@ const max_float_count = 1 << 53
 pub type PeriodicBox<n> { pub readonly edges: [[F64; n]; n], lattice: Lattice, shortcut: Shortcut? }
   where 1 <= n <= 3
   claim is_padding_of(@lattice.value(), basis_of(@edges), n)
+  claim every edge in @edges { are_finite(edge) }
 
 // A copy of a point, and the shift that leads to it from the point as it was given.
 pub data Image<n> { position: [F64; n], shift: [Int; n] }
@@ -125,6 +126,7 @@ fn PeriodicBox.exact_displacement(self, from: [F64; n], to: [F64; n]) -> Displac
 // rounded once, since large shifts along slanted edges mostly cancel.
 pub fn PeriodicBox.image(self, point: [F64; n], shift: [Int; n]) -> Image<n> fails Problem {
   claim if succeeds { result.shift == shift }
+  claim succeeds or fails :not_finite or fails :too_far
 
   position = @vector_to_copy([0.0; n], point, shift)
     else leading<F64, n>(@lattice.shifted(padded(point, 0.0), padded(shift, 0)))
@@ -147,7 +149,8 @@ pub spec fn PeriodicBox.is_step(
   after: [Int; n],
 ) -> Bool {
   opaque
-  @displacement(from, to) returns way
+  @displacement(from, to) returns _
+    and @displacement(from, to) returns way
     and every edge in 0..n { after[edge] == before[edge] + way.shift[edge] }
 }
 
