@@ -5,7 +5,6 @@
 - **How many dimensions?** The spec speaks of materials and patterns, so a box has one, two or three.
 - **Which copy does a link reach?** The spec doesn't say. It's the nearest, unless the link gives its own shift.
 - **Should a tie be refused in a link or a track?** At exactly half a box, the point as given wins, so the result depends on which copy the caller wrote. In a line of length 10, a ring through 0, 2 and 5 is whole, and one through 0, 2 and -5 is endless. Refusing would show that it's a guess, but would turn away crystals that are two sites wide.
-- **May a box change during a track?** It does in a simulation at constant pressure. Here it mustn't, and a tracker doesn't check: if a point has crossed 100 walls and the box grows from 10 to 10.1, its image jumps by 10. A tracker could refuse a new box, which means storing the old one, or add up its steps, which gives up whole shifts.
 - **Is speed worth more than a proof of rule 1?** The shortcut in floats is kept, since the exact search takes about 70 times as long. README.md says where that leaves the proof. Dropping the shortcut would close the gap, and rewriting it in fixed-point integers might.
 
 ## Rules that must always hold
@@ -16,6 +15,9 @@
 5. An unwrapped track only moves my points by whole shifts, and each of its steps is a shortest one.
 6. A group is called endless exactly when some loop of its links has a nonzero total shift.
 7. Any other group comes back whole, with no link left split across a wall.
+8. Whatever boxes I hand a tracker, the images that it returns are all copies in one box, and each step between them is a shortest one.
+9. A tracker refuses a box exactly when its edges differ from those in which it first accepted a point.
+10. A refusal leaves a tracker as it was.
 
 ## Other rules
 - Among equally near copies, the point as it was given wins. Otherwise the choice is arbitrary but repeatable, and swapping the two points gives the opposite shift.

@@ -36,7 +36,7 @@ A *shift* is a whole number for each edge, and moving a point by one gives a *co
 | `box.displacement(from, to)` | The `vector` to the nearest copy of `to`, its `length()`, and that copy's `shift`. |
 | `box.image(point, shift)` | The `position` of a copy. |
 | `unwrap(box, track)` | Each point's copy nearest to the one before. That's the true path if each step was less than half the shortest of the short edges. |
-| `Tracker<3>()`, `tracker.follow(box, point)` | The same, a point at a time. |
+| `Tracker<3>()`, `tracker.follow(box, point)` | The same, a point at a time, in a box that doesn't change. |
 | `nearest_links(box, points, pairs)` | A link to the nearest copy, for each pair of point numbers. For any other copy, write `Link { from, to, shift }`. |
 | `reassemble(box, points, links)` | Where each point goes, and the groups. Each is `:whole`, or `:endless` with a loop of links that shows why. |
 
@@ -45,6 +45,32 @@ A call fails with a `Problem`:
 - `:not_finite` for an infinity or a NaN.
 - `:too_far` if a shift doesn't fit in an Int, or a coordinate in an F64.
 - `:no_such_point(number)` if a link names a point that isn't in the list.
+- `:box_changed` if a tracker is given a box other than its own. No other call fails with it.
+
+## When the box changes
+A tracker belongs to the box in which it first accepted a point. It refuses any other with `:box_changed`, before it looks at the point. After any refusal it's as it was, so it carries on if you give it its own box again.
+
+Two boxes are the same when their edges, as you gave them and in that order, are equal as numbers. So you can make a box again, and 0 equals -0, but there's no tolerance. Edges that are reordered, reversed or otherwise equivalent make a different box, since shifts count your own edges.
+
+At constant pressure or under shear, start at the first point, and add up the vector of each step's displacement, taken in the later frame's box. Such a path has no whole shifts: its positions needn't be copies of your points in any box.
+
+```stet
+import geometry/skewbox { PeriodicBox }
+
+fn main() {
+  boxes = [PeriodicBox([[10.0]]), PeriodicBox([[10.5]]), PeriodicBox([[10.0]])]
+  points = [[8.0], [1.0], [4.0]]
+
+  var position = points[0], path: List<[F64; 1]> = [points[0]]
+  for frame in 1..points.size {
+    step = boxes[frame].displacement(points[frame - 1], points[frame])
+    for axis, distance in step.vector { position[axis] += distance }
+    path.push(position)
+  }
+
+  Console.print("{path}")  // [[8], [11.5], [14.5]]
+}
+```
 
 ## Exactness and speed
 Each float is taken at its exact value, and rounding never decides a shift. A shortcut in floats answers when one copy is clearly the nearest. Otherwise an exact search in big integers does.
@@ -68,6 +94,7 @@ These hold in one, two and three dimensions, with each of your floats at its exa
 - `unwrap` gives an image for each point, in order, and the first has no shift. Each later shift is the one before plus the one that `displacement` gives, so a step is a shortest one whenever that is. A tracker takes the same steps.
 - `nearest_links` gives a link for each pair, in order, with the shift that `displacement` gives.
 - Each image from `unwrap`, a tracker or `reassemble` is what `box.image` gives for that point and shift.
+- Whatever boxes a tracker is given, the images that it returns are all copies in boxes with equal edges. Each step between them is a shortest one in the first of those boxes, unless the shortcut gave it, which is only tested.
 
 **Groups,** when `reassemble` succeeds
 - Two points share a group exactly when links lead from one to the other.
@@ -77,7 +104,8 @@ These hold in one, two and three dimensions, with each of your floats at its exa
 
 **Refusals**
 - `reassemble` and `nearest_links` never accept a link to a point that's missing. `reassemble` then fails with a missing point's number, and any number that `nearest_links` reports is one too.
-- A tracker stays as it was when it refuses a point.
+- A tracker fails with `:box_changed` exactly when the box's edges differ from those in which it first accepted a point, whatever the point. `unwrap` never does.
+- A tracker stays as it was when it refuses a box or a point.
 
 **Inside, on whole numbers of any size**
 - The short edges are in order of length, and none gets shorter by adding or subtracting those before it.
@@ -88,6 +116,7 @@ These hold in one, two and three dimensions, with each of your floats at its exa
 - Every position, vector and length that's returned as floats. Positions and vectors are compared with exact whole numbers, down to a point and its own copy.
 - That `short_edges` keeps the shortest first, and that no equivalent edges at all are shorter.
 - That swapping two points gives the opposite shift, and that a reported loop passes no point twice.
+- That the programs on this page print what they say.
 - That good points and links are answered, and `:too_far` is given only as listed above.
 
 ## What's checked at run time
