@@ -1,11 +1,7 @@
 # Notes
 
 ## Open questions
-- **How flat is flat?** The edges (0.1, 0.2, 0.3), (0.4, 0.5, 0.6) and (0.7, 0.8, 0.9) lie in a plane, but as floats they enclose a sliver that only rounding made. So a box counts as flat when its volume is at most 2^-48 (about 3.6e-15) of the product of its edges' lengths. That limit errs both ways. It refuses (1, 0, 0), (2e7, 1, 0) and (2e7, 0, 1), which repeat space exactly as a unit cube does. And it accepts a flat cell that's worked out from three angles of 120°, since the usual formula's square root turns rounding into a height of 3e-8. Should only a volume of exactly zero be refused, or should the caller choose the limit?
-- **How many dimensions?** The spec speaks of materials and patterns, so a box has one, two or three.
-- **Which copy does a link reach?** The spec doesn't say. It's the nearest, unless the link gives its own shift.
-- **Should a tie be refused in a link or a track?** At exactly half a box, the point as given wins, so the result depends on which copy the caller wrote. In a line of length 10, a ring through 0, 2 and 5 is whole, and one through 0, 2 and -5 is endless. Refusing would show that it's a guess, but would turn away crystals that are two sites wide.
-- **Is speed worth more than a proof of rule 1?** The shortcut in floats is kept, since the exact search takes about 70 times as long. README.md says where that leaves the proof. Dropping the shortcut would close the gap, and rewriting it in fixed-point integers might.
+None.
 
 ## Rules that must always hold
 1. No other copy of a point is nearer than the one that I'm given.
@@ -20,6 +16,11 @@
 10. A refusal leaves a tracker as it was.
 
 ## Other rules
+- A box has one, two or three dimensions.
+- A box is flat when its volume is at most 2^-48 of the product of its edges' lengths, and the caller can't choose that limit. The edges alone can't tell a sliver that was meant from one that rounding made.
+- A link reaches the nearest copy, unless it gives its own shift.
+- A tie isn't refused, in a link or in a track.
+- The shortcut in floats stays for its speed, and README.md has to say that it's only tested.
 - Among equally near copies, the point as it was given wins. Otherwise the choice is arbitrary but repeatable, and swapping the two points gives the opposite shift.
 - The short edges come shortest first, and their handedness may differ from the box's. The order is by exact length, so in a near tie their rounded `length()`s can be out of order in the last digit.
 - `length()` is infinite for a vector that's longer than the largest float.

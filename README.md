@@ -41,11 +41,14 @@ A *shift* is a whole number for each edge, and moving a point by one gives a *co
 | `reassemble(box, points, links)` | Where each point goes, and the groups. Each is `:whole`, or `:endless` with a loop of links that shows why. |
 
 A call fails with a `Problem`:
-- `:flat` if the box has no volume, or so little that rounding could account for it. That's at most 2^-48 of the product of its edges' lengths, so being thin doesn't make a box flat.
+- `:flat` if the box has no volume, or so little that rounding could account for it. That's at most 2^-48 of the product of its edges' lengths, so being thin doesn't make a box flat. The limit is fixed, and errs both ways, since the edges alone can't tell a sliver that was meant from one that rounding made. A cube that's sheared far enough is refused, as (1, 0, 0), (2e7, 1, 0), (2e7, 0, 1) is. A flat cell that was worked out from angles, such as three of 120°, may be accepted.
 - `:not_finite` for an infinity or a NaN.
 - `:too_far` if a shift doesn't fit in an Int, or a coordinate in an F64.
 - `:no_such_point(number)` if a link names a point that isn't in the list.
 - `:box_changed` if a tracker is given a box other than its own. No other call fails with it.
+
+## Ties
+A tie isn't refused, in a link or in a track. **At exactly half a box, the result depends on which copy you wrote,** and so can whether a group is endless. In a line of 10, `nearest_links` makes a ring through 0, 2 and 5 whole, and one through 0, 2 and -5 endless. A link with its own shift settles it.
 
 ## When the box changes
 A tracker belongs to the box in which it first accepted a point. It refuses any other with `:box_changed`, before it looks at the point. After any refusal it's as it was, so it carries on if you give it its own box again.

@@ -20,6 +20,18 @@ test "a plane is flat from a slant of 2^48, in any units" {
   expect PeriodicBox([[unit, 0.0], [F64(1 << 48) * unit, unit]]) fails :flat
 }
 
+test "the limit refuses a cube that's sheared far enough, and accepts a flat cell made from angles" {
+  expect PeriodicBox([[1.0, 0.0, 0.0], [1e7, 1.0, 0.0], [1e7, 0.0, 1.0]]) succeeds
+  expect PeriodicBox([[1.0, 0.0, 0.0], [2e7, 1.0, 0.0], [2e7, 0.0, 1.0]]) fails :flat
+
+  // This is the usual formula for a cell, whose square root turns rounding into a height.
+  angle = F64(120.0).to_radians()
+  (cos, sin) = (angle.cos(), angle.sin())
+  y = (cos - cos * cos) / sin
+  height = (1.0 - cos * cos - y * y).sqrt()
+  expect PeriodicBox([[1.0, 0.0, 0.0], [cos, sin, 0.0], [cos, y, height]]) succeeds
+}
+
 test "a box isn't flat for being small, large or thin" {
   width: F64 = each(1e-300, 1.0, 1e300)
   height: F64 = each(1e-300, 1.0, 1e300)

@@ -53,6 +53,17 @@ test "listing a pair both ways doesn't make it endless, even at exactly half a b
   expect reassemble(slanted(), points, links).groups[0].extent is :whole
 }
 
+test "at exactly half a box the copy that was written decides, unless the link gives its shift" {
+  box = PeriodicBox([[10.0]])
+  (last, shift, is_whole) = each((5.0, 0, true), (-5.0, -1, false))
+  points = [[0.0], [2.0], [last]]
+  var links = nearest_links(box, points, [(0, 1), (1, 2), (2, 0)])
+  expect (reassemble(box, points, links).groups[0].extent is :whole) == is_whole
+
+  links[2] = Link { from: 2, to: 0, shift: [shift] }
+  expect reassemble(box, points, links).groups[0].extent is :whole
+}
+
 test "no points make no groups" {
   expect reassemble(slanted(), [], []) == Assembly { images: [], group_of: [], groups: [] }
 }

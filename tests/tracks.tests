@@ -7,6 +7,11 @@ test "a track carries on through the walls, and back" {
   expect track.map(image => image.shift[0]) == [0, 1, 1, 1, 2, 1]
 }
 
+test "a step of exactly half a box goes to the copy that was written" {
+  end: F64 = each(5.0, -5.0)
+  expect unwrap(PeriodicBox([[10.0]]), [[0.0], [end]])[1] == Image { position: [end], shift: [0] }
+}
+
 test "an empty track stays empty, and a first point stays where it is" {
   box = PeriodicBox([[10.0]])
   expect unwrap(box, []) == []
