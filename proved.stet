@@ -46,9 +46,6 @@ pub fn whole_groups_have_no_shifted_loop<n>(
 pub fn steps_are_shortest<n>(box: PeriodicBox<n>, track: [[F64; n]], at: Size) -> List<Image<n>> {
   claim if succeeds and 0 < at < track.size and not box.takes_shortcut(track[at - 1], track[at]) {
     box.is_nearest(track[at - 1], track[at], shift_between(result[at - 1], result[at]))
-  } by {
-    prove box.is_step(track[at - 1], track[at], result[at - 1].shift, result[at].shift)
-    prove box.displacement(track[at - 1], track[at]) returns _
   }
 
   unwrap(box, track)
@@ -102,6 +99,7 @@ spec fn is_shortest_in<n>(box: PeriodicBox<n>, from: Accepted<n>, to: Accepted<n
     or box.is_nearest(from.point, to.point, shift_between(from.image, to.image))
 }
 
+// Whether the tracker is ready for the point that comes after these.
 spec fn is_at_end<n>(tracker: Tracker<n>, track: [Accepted<n>]) -> Bool {
   last = track.last() else return tracker.is_new()
   tracker.is_at(last.box, last.point, last.image)
@@ -115,11 +113,8 @@ proof fn steps_carry_over<n>(first: PeriodicBox<n>, from: Accepted<n>, to: Accep
   claim is_copy_in(first, to) and is_shortest_in(first, from, to)
 
   prove from.box.edges == first.edges
-  prove to.box.edges == first.edges
 
   equal_edges_make_one_basis(to.box.edges, first.edges)
-  prove to.box.displacement(from.point, to.point) returns _
-  prove is_shortest_in(to.box, from, to)
 }
 
 // Edges that are equal as floats have the same exact value, though their zeros may differ in sign.
@@ -129,14 +124,7 @@ proof fn equal_edges_make_one_basis<n>(first: [[F64; n]; n], second: [[F64; n]; 
 
   prove every edge in 0..n {
     every axis in 0..n { specks(first[edge][axis]) == specks(second[edge][axis]) }
-  } by {
-    equal_floats_have_equal_specks(first[edge][axis], second[edge][axis])
   }
-}
-
-proof fn equal_floats_have_equal_specks(x: F64, y: F64) {
-  require x == y
-  claim specks(x) == specks(y)
 }
 
 // After any calls, a tracker refuses a box exactly when its edges differ from those in which it
