@@ -14,6 +14,9 @@ None.
 8. Whatever boxes I hand a tracker, the images that it returns are all copies in one box, and each step between them is a shortest one.
 9. A tracker refuses a box exactly when its edges differ from those in which it first accepted a point.
 10. A refusal leaves a tracker as it was.
+11. When links are found, every copy within reach is linked exactly once, and no other is.
+12. Writing my points as other exact copies, or my box with equivalent edges, changes neither the groups that are found nor their directions.
+13. A group's count of directions is exact, and is 0 exactly when it's whole.
 
 ## Other rules
 - A box has one, two or three dimensions.
@@ -29,3 +32,11 @@ None.
 - Groups are in the order of their first points, and members in the order given. A point with no links is a whole group.
 - A link can be walked either way, may be repeated, and may join a point to its own copy.
 - An endless group is still laid out as one connected piece. Its loop passes no point twice, but may not be its shortest.
+- A copy at exactly the cutoff, or at exactly the sum of two radii, is within reach. Each float counts at its exact value, and so does that sum.
+- A found link runs from the lower point number to the higher, and one to a point's own copy has a shift whose first nonzero number is positive. They're sorted by first point, second point and shift.
+- Finding links fails with the first that applies of `:radii_mismatch`, `:not_finite`, `:negative_reach`, `:too_many` and `:too_far`. The last is only for the shift of a link that would be given.
+- The cost of `:too_many` goes by the points and the limit, however many links there would be.
+- A negative limit is `:too_many` even with no links, since none is more than that.
+- A cutoff or a radius that isn't finite has the same message as a coordinate that isn't.
+- Counting directions never makes `reassemble` fail, even where a loop that isn't reported has a total beyond an Int.
+- A link's displacement checks only its two ends: first that they exist, `from` before `to`, and then that they're finite.
