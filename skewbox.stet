@@ -78,6 +78,25 @@ pub fn nearest_links<n>(
   })
 }
 
+// Returns the way from a link's first point to the copy that it names, nearest or not.
+pub fn link_displacement<n>(
+  box: PeriodicBox<n>,
+  points: [[F64; n]],
+  link: Link<n>,
+) -> Displacement<n> fails Problem {
+  claim if succeeds { result.shift == link.shift }
+  claim if walks.are_among([link], points.size) {
+    succeeds or fails :not_finite or fails :too_far
+  } else {
+    fails :no_such_point(point)
+      and not (0 <= point < points.size)
+      and (point == link.from or point == link.to)
+  }
+
+  check_ends(link.from, link.to, points.size)
+  periodic_box.way_to_copy(box, points[link.from], points[link.to], link.shift)
+}
+
 // Sorts points into linked groups, and shifts them so that no link of a whole group crosses a wall.
 // Each group's first point stays where it is. An endless group can't be made whole, so it's laid
 // out as one connected piece, with some of its links still leading to other copies.

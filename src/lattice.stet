@@ -87,10 +87,16 @@ pub fn Lattice.displacement(self, from: [F64; 3], to: [F64; 3]) -> Displacement<
 }
 
 pub fn Lattice.shifted(self, point: [F64; 3], shift: [Int; 3]) -> [F64; 3] {
-  floats.check_finite(point)
-  (places, scale) = @units_for(floats.places_for(point))
+  @vector_to_copy([0.0; 3], point, shift)
+}
+
+pub fn Lattice.vector_to_copy(self, from: [F64; 3], to: [F64; 3], shift: [Int; 3]) -> [F64; 3] {
+  floats.check_finite(from)
+  floats.check_finite(to)
+  (places, scale) = @units_for(max(floats.places_for(from), floats.places_for(to)))
+  offset = floats.to_units(to, places).plus(floats.to_units(from, places).negated())
   travel = @edges.travel(Vector(shift[0], shift[1], shift[2])).times(scale)
-  floats.from_units(floats.to_units(point, places).plus(travel), places)
+  floats.from_units(offset.plus(travel), places)
 }
 
 // Points may need finer units than the edges do. Returns enough places for both, and how many of

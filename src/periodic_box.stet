@@ -134,6 +134,23 @@ pub fn PeriodicBox.image(self, point: [F64; n], shift: [Int; n]) -> Image<n> fai
   Image { position, shift }
 }
 
+// Returns the way from `from` to the copy of `to` that a shift leads to, rounded once.
+pub fn way_to_copy<n>(
+  box: PeriodicBox<n>,
+  from: [F64; n],
+  to: [F64; n],
+  shift: [Int; n],
+) -> Displacement<n> {
+  claim if succeeds { result.shift == shift }
+  claim succeeds or fails :not_finite or fails :too_far
+
+  vector = box.vector_to_copy(from, to, shift) else leading<F64, n>(
+    box.lattice.vector_to_copy(padded(from, 0.0), padded(to, 0.0), padded(shift, 0))
+  )
+
+  Displacement { vector, shift }
+}
+
 // Whether this is what `image` gives for the point, at the shift that it names.
 pub spec fn PeriodicBox.is_copy(self, point: [F64; n], placed: Image<n>) -> Bool {
   opaque

@@ -2,7 +2,7 @@
 // are whole numbers of some unit, so Ints give the exact answers.
 
 import random { Rng }
-import skewbox { PeriodicBox }
+import skewbox { Link, PeriodicBox, link_displacement }
 
 fn any_vector<n>(edit rng: Rng, limit: Int) -> [Int; n] {
   var vector = [0; n]
@@ -66,6 +66,15 @@ fn check_box<n>(edit rng: Rng, unit: F64) {
     }
 
     expect error <= 1e-10 * length
+
+    // A link may name the nearest copy, where almost everything cancels, or one that's far away.
+    ends = [as_floats(from, unit), as_floats(to, unit)]
+    for named in [found.shift, shift] {
+      var way = moved(to, named, edges)
+      for axis in 0..n { way[axis] -= from[axis] }
+      link = Link { from: 0, to: 1, shift: named }
+      expect link_displacement(box, ends, link).vector == as_floats(way, unit)
+    }
   }
 }
 
