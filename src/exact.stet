@@ -25,6 +25,16 @@ pub spec fn SpecVector.dot(self, other: SpecVector) -> Int {
 
 pub spec fn SpecVector.length_squared(self) -> Int { @dot(self) }
 
+pub spec fn SpecVector.is_zero(self) -> Bool { @x == 0 and @y == 0 and @z == 0 }
+
+pub spec fn SpecVector.cross(self, other: SpecVector) -> SpecVector {
+  SpecVector {
+    x: @y * other.z - @z * other.y,
+    y: @z * other.x - @x * other.z,
+    z: @x * other.y - @y * other.x,
+  }
+}
+
 // The volume is negative if the edges are left-handed.
 pub spec fn SpecBasis.volume(self) -> Int {
   @a.x * @b.y * @c.z
@@ -115,14 +125,26 @@ pub fn Vector.length_squared(self) -> Integer {
   @dot(self)
 }
 
+pub fn Vector.is_zero(self) -> Bool {
+  claim result == @value().is_zero()
+
+  @x.is_zero() and @y.is_zero() and @z.is_zero()
+}
+
+pub fn Vector.cross(self, other: Vector) -> Vector {
+  claim result.value() == @value().cross(other.value())
+
+  Vector {
+    x: @y.mul(other.z).sub(@z.mul(other.y)),
+    y: @z.mul(other.x).sub(@x.mul(other.z)),
+    z: @x.mul(other.y).sub(@y.mul(other.x)),
+  }
+}
+
 pub fn Basis.volume(self) -> Integer {
   claim result.value() == @value().volume()
 
-  @a.dot(Vector {
-    x: @b.y.mul(@c.z).sub(@b.z.mul(@c.y)),
-    y: @b.z.mul(@c.x).sub(@b.x.mul(@c.z)),
-    z: @b.x.mul(@c.y).sub(@b.y.mul(@c.x)),
-  })
+  @a.dot(@b.cross(@c))
 }
 
 pub fn Basis.travel(self, shift: Vector) -> Vector {

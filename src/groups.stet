@@ -1,5 +1,6 @@
 // Decides which linked groups are whole and which are endless. It needs only the links' shifts.
 
+import ./directions
 import ./forest { Forest, Node }
 import ./links { Leg, Link, is_walk, total_along }
 import ./problem { Problem }
@@ -10,8 +11,9 @@ pub data Loop<n> { legs: List<Leg>, shift: [Int; n] }
 // An endless group comes with the reason: a loop whose shift isn't zero.
 pub type Extent<n> = whole | endless(Loop<n>)
 
-// The members are the numbers of its points, in order.
-pub data Group<n> { members: List<Int>, extent: Extent<n> }
+// The members are the numbers of its points, in order. It repeats in this many independent
+// directions: 0 for a molecule, 1 for a chain, 2 for a sheet and 3 for a framework.
+pub data Group<n> { members: List<Int>, extent: Extent<n>, directions: Int }
 
 // Whether this really is a loop, and its shift is its true total and isn't zero.
 pub spec fn Loop.is_endless(self, links: [Link<n>]) -> Bool {
@@ -83,7 +85,11 @@ pub fn of_forest<n>(grown: Forest<n>, links: [Link<n>]) -> List<Group<n>> {
     members[node.group].push(point)
   }
 
-  var found = members.map(points => Group<n> { members: points, extent: :whole })
+  spans = directions.spans_of(grown, links)
+  var found = List.filled_by(members.size, number => {
+    Group<n> { members: members[number], extent: :whole, directions: spans[number].directions() }
+  })
+
   for at, link in links {
     invariant found.size == grown.roots.size and are_justified(found, links[..at], grown, links)
 

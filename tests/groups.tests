@@ -7,7 +7,7 @@ test "a ring that's split across a corner comes back whole" {
   points = [[0.5, 0.5], [9.5, 0.5], [13.5, 7.5], [4.5, 7.5]]
   links = nearest_links(slanted(), points, [(0, 1), (1, 2), (2, 3), (3, 0)])
   assembly = reassemble(slanted(), points, links)
-  expect assembly.groups == [Group { members: [0, 1, 2, 3], extent: :whole }]
+  expect assembly.groups == [Group { members: [0, 1, 2, 3], extent: :whole, directions: 0 }]
   expect assembly.images.map(image => image.position)
     == [[0.5, 0.5], [-0.5, 0.5], [-0.5, -0.5], [0.5, -0.5]]
 }
@@ -17,8 +17,8 @@ test "a chain that meets its own copy is endless, and its tail isn't part of the
   links = nearest_links(slanted(), points, [(0, 1), (1, 2), (2, 3), (3, 1)])
   legs = List.filled_by(3, at => Leg { link: at + 1, is_forward: true })
   expect reassemble(slanted(), points, links).groups == [
-    Group { members: [0, 1, 2, 3], extent: :endless(Loop { legs, shift: [1, 0] }) },
-    Group { members: [4], extent: :whole },
+    Group { members: [0, 1, 2, 3], extent: :endless(Loop { legs, shift: [1, 0] }), directions: 1 },
+    Group { members: [4], extent: :whole, directions: 0 },
   ]
 }
 
