@@ -125,6 +125,15 @@ pub fn Vector.length_squared(self) -> Integer {
   @dot(self)
 }
 
+pub fn Vector.length_rounded_up(self) -> Integer {
+  claim result.value() >= 0 and result.value() * result.value() >= @value().length_squared()
+
+  squared = @length_squared()
+  var length = squared.magnitude.sqrt().to_integer()
+  while length.mul(length).compare(squared) < 0 { length = length.add_int(1) }
+  length
+}
+
 pub fn Vector.is_zero(self) -> Bool {
   claim result == @value().is_zero()
 
