@@ -9,6 +9,7 @@ import ./src/displacement
 import ./src/forest
 import ./src/groups
 import ./src/links as walks
+import ./src/neighbors
 import ./src/periodic_box
 import ./src/problem
 import ./src/tracks
@@ -76,6 +77,28 @@ pub fn nearest_links<n>(
     check_ends(from, to, points.size)
     Link { from, to, shift: box.displacement(points[from], points[to]).shift }
   })
+}
+
+// Links each point to every copy of every point that's at most `cutoff` away, its own included.
+// Each link comes once, from the lower point number to the higher, and they're sorted. It fails
+// with `:too_many` if there are more than `limit`, without finding the rest.
+pub fn find_links<n>(
+  box: PeriodicBox<n>,
+  points: [[F64; n]],
+  cutoff: F64,
+  limit: Int,
+) -> List<Link<n>> fails Problem {
+  neighbors.find(box.edges, points, List.filled(points.size, 0.0), cutoff, limit)
+}
+
+// The same, where two points reach as far as the sum of their radii.
+pub fn find_links_by_radii<n>(
+  box: PeriodicBox<n>,
+  points: [[F64; n]],
+  radii: [F64],
+  limit: Int,
+) -> List<Link<n>> fails Problem {
+  neighbors.find(box.edges, points, radii, 0.0, limit)
 }
 
 // Returns the way from a link's first point to the copy that it names, nearest or not.

@@ -15,6 +15,10 @@ pub spec fn SpecVector.plus(self, other: SpecVector) -> SpecVector {
   SpecVector { x: @x + other.x, y: @y + other.y, z: @z + other.z }
 }
 
+pub spec fn SpecVector.minus(self, other: SpecVector) -> SpecVector {
+  SpecVector { x: @x - other.x, y: @y - other.y, z: @z - other.z }
+}
+
 pub spec fn SpecVector.times(self, factor: Int) -> SpecVector {
   SpecVector { x: @x * factor, y: @y * factor, z: @z * factor }
 }
@@ -99,6 +103,12 @@ pub fn Vector.plus(self, other: Vector) -> Vector {
   claim result.value() == @value().plus(other.value())
 
   Vector { x: @x.add(other.x), y: @y.add(other.y), z: @z.add(other.z) }
+}
+
+pub fn Vector.minus(self, other: Vector) -> Vector {
+  claim result.value() == @value().minus(other.value())
+
+  Vector { x: @x.sub(other.x), y: @y.sub(other.y), z: @z.sub(other.z) }
 }
 
 pub fn Vector.times(self, factor: Integer) -> Vector {

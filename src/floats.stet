@@ -89,7 +89,7 @@ pub fn to_units(point: [F64; 3], places: Places) -> Vector {
   Vector { x: units(point[0], places), y: units(point[1], places), z: units(point[2], places) }
 }
 
-fn units(x: F64, places: Places) -> Integer {
+pub fn units(x: F64, places: Places) -> Integer {
   claim result.value() * unit(places) == specks(x)
 
   (digits, exponent) = split(x)
