@@ -26,13 +26,9 @@ type Tally<n> { links: List<Link<n>>, count: Int, limit: Int }
 pub fn Scene.links<n>(self, limit: Int) -> List<Link<n>> {
   if limit < 0 { fail Problem.too_many }
   if @sites.is_empty() { return [] }
+  if @has_too_many_copies(n, limit) or @is_too_crowded(limit) { fail Problem.too_many }
 
   (index, turns) = @indexed()
-  widest = @cutoff.add(@sites[turns[0]].radius.mul_int(2))
-  if @cell.fewest_own_links(widest, n).compare(Integer.from_int(limit)) > 0 {
-    fail Problem.too_many
-  }
-
   var tally = Tally<n> { links: [], count: 0, limit }
   var is_done = List.filled(@sites.size, false)
   for number in turns {
@@ -42,6 +38,35 @@ pub fn Scene.links<n>(self, limit: Int) -> List<Link<n>> {
 
   if tally.links.size < tally.count { fail Problem.too_far }
   tally.links
+}
+
+// Whether one site surely has too many links to its own copies, which might be too many to count.
+fn Scene.has_too_many_copies(self, dimensions: Int, limit: Int) -> Bool {
+  var largest = Integer.from_int(0)
+  for site in @sites {
+    if site.radius.compare(largest) > 0 { largest = site.radius }
+  }
+
+  fewest = @cell.fewest_own_links(@cutoff.add(largest.mul_int(2)), dimensions)
+  fewest.compare(Integer.from_int(limit)) > 0
+}
+
+// Whether there are too many pairs of sites that share a small cube. Its side is at most half of
+// either's reach, or else it holds just one position, so they're all linked. Without this, each
+// site that's just out of a crowd's reach could test all of it before the crowd's turn came.
+fn Scene.is_too_crowded(self, limit: Int) -> Bool {
+  var crowds = Map<(Int, Vector), Int>(), spare = limit
+  for site in @sites {
+    zeros = max(@cutoff.add(site.radius.mul_int(2)).magnitude.bit_length() - 2, 0)
+    Vector { x, y, z } = site.inside.vector
+    cube = Vector { x: x.shr(zeros), y: y.shr(zeros), z: z.shr(zeros) }
+    edit crowd = crowds.get_or_insert((zeros, cube), 0)
+    if crowd > spare { return true }
+    spare -= crowd
+    crowd += 1
+  }
+
+  false
 }
 
 // Returns a tree of the sites, and the order of their turns. Those with the most digits in their

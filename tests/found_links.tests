@@ -125,6 +125,20 @@ test "the first refusal that applies is given" {
   expect in_line(1.0, [1e300, 0.0, 0.0], 0.25, 3) fails :too_far
 }
 
+test "a crowd may have exactly as many links as the limit" {
+  cutoff: F64 = each(0.0, 1.0, 4.0)
+  points = List.filled_by(40, at => F64(at) * cutoff / 128.0)
+  expect in_line(10.0, points, cutoff, 780).size == 780
+  expect in_line(10.0, points, cutoff, 779) fails :too_many
+}
+
+test "points that are close along each axis don't count toward the limit unless they're linked" {
+  box = PeriodicBox([[99.0, 0.0, 0.0], [0.0, 99.0, 0.0], [0.0, 0.0, 99.0]])
+  (corner, cutoff): (F64, F64) = each((1.0, 1.0), (3.0, 4.0), (3.0, 5.0), (7.0, 8.0), (7.0, 12.0))
+  expect find_links(box, [[0.0; 3], [corner; 3]], cutoff, 0) == []
+  expect find_links(box, [[-corner; 3], [corner; 3]], 2.0 * cutoff, 0) == []
+}
+
 test "no points have no links, but the cutoff and the limit are still checked" {
   expect in_line(10.0, [], each(1.0, 1e300), 0) == []
   expect in_line(10.0, [], -1.0, 0) fails :negative_reach
