@@ -5,6 +5,7 @@
 
 pub module
 
+import ./src/directions
 import ./src/displacement
 import ./src/forest
 import ./src/groups
@@ -133,6 +134,7 @@ pub fn reassemble<n>(box: PeriodicBox<n>, points: [[F64; n]], links: [Link<n>]) 
     result.lists_its_groups() and result.has_connected_groups(links)
   }
 
+  claim if succeeds { result.counts_directions(links) }
   claim if succeeds {
     every at, image in result.images { box.is_copy(points[at], image) }
   }
@@ -216,6 +218,15 @@ pub spec fn Assembly.has_connected_groups(self, links: [Link<n>]) -> Bool {
     @groups.get(number) is some(group)
       and group.members.first() is some(first)
       and walks.are_connected(first, point, @images.map(image => image.shift), links)
+  }
+}
+
+// Each group's directions are the most loops it has whose totals are independent, and there are
+// none exactly when it's whole.
+pub spec fn Assembly.counts_directions(self, links: [Link<n>]) -> Bool {
+  every number, group in @groups {
+    directions.is_exact(group.directions, number, @group_of, links)
+      and (group.directions == 0) == (group.extent is :whole)
   }
 }
 

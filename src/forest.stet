@@ -215,6 +215,7 @@ fn Node.after(self, leg: Leg, links: [Link<n>]) -> Node<n> {
 }
 
 pub spec fn Forest.shifts(self) -> [[Int; n]] { @nodes.map(node => node.shift) }
+pub spec fn Forest.group_of(self) -> [Size] { @nodes.map(node => node.group) }
 
 // Returns the legs by which a point was reached from its group's root.
 spec fn route_to<n>(grown: Forest<n>, links: [Link<n>], point: Int) -> Route {

@@ -78,6 +78,13 @@ pub fn of_forest<n>(grown: Forest<n>, links: [Link<n>]) -> List<Group<n>> {
     every number, group in result { are_members(group.members, number, grown.nodes) }
   }
 
+  claim if succeeds {
+    every number, group in result {
+      directions.is_exact(group.directions, number, grown.group_of(), links)
+        and (group.directions == 0) == (group.extent is :whole)
+    }
+  }
+
   var members = List.filled(grown.roots.size, List<Int>())
   for point, node in grown.nodes {
     invariant every number, points in members { are_members(points, number, grown.nodes[..point]) }
@@ -85,13 +92,18 @@ pub fn of_forest<n>(grown: Forest<n>, links: [Link<n>]) -> List<Group<n>> {
     members[node.group].push(point)
   }
 
-  spans = directions.spans_of(grown, links)
+  counts = directions.of_forest(grown, links)
   var found = List.filled_by(members.size, number => {
-    Group<n> { members: members[number], extent: :whole, directions: spans[number].directions() }
+    Group<n> { members: members[number], extent: :whole, directions: counts[number] }
   })
 
   for at, link in links {
     invariant found.size == grown.roots.size and are_justified(found, links[..at], grown, links)
+    invariant every number, group in found {
+      group.members == members[number]
+        and group.directions == counts[number]
+        and (group.extent is :whole or group.directions != 0)
+    }
 
     edit group = found[grown.nodes[link.from].group]
     if group.extent is :whole and loop_through(at, grown, links) is some(reason) {
@@ -108,6 +120,7 @@ fn loop_through<n>(at: Size, grown: Forest<n>, links: [Link<n>]) -> Loop<n>? {
   claim if succeeds {
     if result is some(reason) {
       reason.is_endless(links)
+        and not is_joined(links[at], grown)
         and is_in_group(reason.start(links), grown.nodes[links[at].from].group, grown)
     } else {
       is_joined(links[at], grown)

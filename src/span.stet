@@ -36,6 +36,13 @@ pub fn Span.new() -> Span { Span { totals: [] } }
 pub fn Span.directions(self) -> Int { @totals.size }
 
 pub fn Span.add(edit self, total: Total) {
+  spec before = (old self).basis()
+  claim @basis() == before or @basis() == before + [total.value()]
+  claim is_spanned(total.value(), @basis())
+  claim every vector: SpecVector {
+    if is_spanned(vector, before) { is_spanned(vector, @basis()) }
+  }
+
   if not @holds(total) { @totals.push(total) }
 }
 
@@ -59,5 +66,60 @@ fn widened(total: Total) -> Vector {
     x: Integer.from_i128(total.x),
     y: Integer.from_i128(total.y),
     z: Integer.from_i128(total.z),
+  }
+}
+
+pub proof fn sums_are_spanned(
+  first: SpecVector,
+  second: SpecVector,
+  count: Int,
+  basis: [SpecVector],
+) {
+  require is_spanned(first, basis), is_spanned(second, basis)
+  claim is_spanned(first.plus(second.times(count)), basis)
+}
+
+proof fn a_line_has_no_area(along: SpecVector, a: SpecVector, b: SpecVector) {
+  require not along.is_zero(), along.cross(a).is_zero(), along.cross(b).is_zero()
+  claim a.cross(b).is_zero()
+
+  prove a.cross(b).times(along.x).is_zero()
+  prove a.cross(b).times(along.y).is_zero()
+  prove a.cross(b).times(along.z).is_zero()
+}
+
+proof fn a_plane_has_no_volume(normal: SpecVector, edges: SpecBasis) {
+  require not normal.is_zero()
+  require normal.dot(edges.a) == 0, normal.dot(edges.b) == 0, normal.dot(edges.c) == 0
+  claim edges.volume() == 0
+
+  SpecBasis { a, b, c } = edges
+  prove normal.times(edges.volume())
+    == b.cross(c)
+      .times(normal.dot(a))
+      .plus(c.cross(a).times(normal.dot(b)))
+      .plus(a.cross(b).times(normal.dot(c)))
+}
+
+// Steinitz's exchange lemma, in three dimensions.
+pub proof fn spanned_vectors_are_few(vectors: [SpecVector], basis: [SpecVector]) {
+  require are_independent(vectors), are_independent(basis)
+  require every vector in vectors { is_spanned(vector, basis) }
+  claim vectors.size <= basis.size
+
+  if basis.size == 0 and vectors.size > 0 {
+    prove is_spanned(vectors[0], basis) and vectors[0].is_zero()
+  } else if basis.size == 1 and vectors.size > 1 {
+    prove is_spanned(vectors[0], basis) and is_spanned(vectors[1], basis)
+    a_line_has_no_area(basis[0], vectors[0], vectors[1])
+  } else if basis.size == 2 and vectors.size > 2 {
+    prove is_spanned(vectors[0], basis)
+      and is_spanned(vectors[1], basis)
+      and is_spanned(vectors[2], basis)
+    a_plane_has_no_volume(basis[0].cross(basis[1]), SpecBasis {
+      a: vectors[0],
+      b: vectors[1],
+      c: vectors[2],
+    })
   }
 }
