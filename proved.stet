@@ -1,8 +1,8 @@
 // What follows from the claims on the package's calls.
 
 import ./skewbox {
-  Assembly, Image, Leg, Link, PeriodicBox, Tracker, link_displacement, nearest_links, reassemble,
-  unwrap,
+  Assembly, Image, Leg, Link, PeriodicBox, Tracker, find_links, find_links_by_radii,
+  link_displacement, nearest_links, reassemble, unwrap,
 }
 import ./src/floats { basis_of, specks }
 import ./src/links as walks { is_walk, total_along }
@@ -159,6 +159,8 @@ fn use_box<n>(box: PeriodicBox<n>) {
   _ = steps_are_shortest(box, [], 0)
   _ = only_other_boxes_are_refused([], Call { box, point: [0.0; n] })
   _ = nearest_links(box, [], [])
+  _ = find_links(box, [], 0.0, 0)
+  _ = find_links_by_radii(box, [], [], 0)
   _ = link_displacement(box, [], Link { from: 0, to: 0, shift: [0; n] })
   _ = whole_groups_have_no_shifted_loop(box, [], [], [], 0)
 }

@@ -89,7 +89,7 @@ pub fn find_links<n>(
   cutoff: F64,
   limit: Int,
 ) -> List<Link<n>> fails Problem {
-  neighbors.find(box.edges, points, List.filled(points.size, 0.0), cutoff, limit)
+  neighbors.find(box, points, List.filled(points.size, 0.0), cutoff, limit)
 }
 
 // The same, where two points reach as far as the sum of their radii.
@@ -99,7 +99,7 @@ pub fn find_links_by_radii<n>(
   radii: [F64],
   limit: Int,
 ) -> List<Link<n>> fails Problem {
-  neighbors.find(box.edges, points, radii, 0.0, limit)
+  neighbors.find(box, points, radii, 0.0, limit)
 }
 
 // Returns the way from a link's first point to the copy that it names, nearest or not.

@@ -2,23 +2,58 @@
 // only a few that are near it, however slanted the user's edges are.
 
 import big { Integer }
-import ./exact { Basis, Vector }
+import ./exact { Basis, SpecBasis, SpecVector, Vector }
 import ./frame { Frame }
 import ./hop { Hop }
 
 // The space between two opposite walls, which `edge` leads across. A point is in it if its dot
 // product with `normal` is within half of `volume`, which is the edge's.
 type Slab { edge: Hop, normal: Vector, normal_length: Integer, volume: Integer }
+  claim @volume.value() == @edge.vector.value().dot(@normal.value()) and @volume.value() >= 0
+  claim @normal.value().is_within(@normal_length.value())
 
 // The shortest edge is a's.
-pub type Cell { a: Slab, b: Slab, c: Slab }
+pub type Cell { a: Slab, b: Slab, c: Slab, pub readonly edges: ProofOnly<SpecBasis> }
+  claim Frame { a: @a.edge, b: @b.edge, c: @c.edge }.is_equivalent_to(@edges)
+  claim @a.lies_along(@b.edge, @c.edge)
+    and @b.lies_along(@c.edge, @a.edge)
+    and @c.lies_along(@a.edge, @b.edge)
+
+spec fn Cell.frame(self) -> Frame { Frame { a: @a.edge, b: @b.edge, c: @c.edge } }
+
+// The shift along the user's edges that these steps along the cell's make, and the reverse.
+pub spec fn Cell.shift_for(self, steps: SpecVector) -> SpecVector {
+  opaque
+  @frame().shifts().travel(steps)
+}
+
+pub spec fn Cell.steps_for(self, shift: SpecVector) -> SpecVector { @frame().counts_for(shift) }
+
+pub spec fn Cell.holds(self, point: SpecVector) -> Bool {
+  opaque
+  @a.holds(point) and @b.holds(point) and @c.holds(point)
+}
+
+spec fn Slab.height(self, point: SpecVector) -> Int { point.dot(@normal.value()) }
+
+spec fn Slab.holds(self, point: SpecVector) -> Bool {
+  -@volume.value() <= 2 * @height(point) <= @volume.value()
+}
+
+spec fn Slab.lies_along(self, first: Hop, second: Hop) -> Bool {
+  @height(first.vector.value()) == 0 and @height(second.vector.value()) == 0
+}
 
 pub fn Cell.new(edges: Basis) -> Cell {
+  claim result.edges == edges.value()
+
   Frame { a, b, c } = frame.shorten(edges)
-  Cell { a: Slab(a, b, c), b: Slab(b, c, a), c: Slab(c, a, b) }
+  Cell { a: Slab(a, b, c), b: Slab(b, c, a), c: Slab(c, a, b), edges: proof_only(edges.value()) }
 }
 
 fn Slab.new(edge: Hop, first: Hop, second: Hop) -> Slab {
+  claim result.edge == edge and result.lies_along(first, second)
+
   across = first.vector.cross(second.vector)
   normal = if edge.vector.dot(across).negative { across.negated() } else { across }
   Slab { edge, normal, normal_length: normal.length_rounded_up(), volume: edge.vector.dot(normal) }
@@ -27,6 +62,8 @@ fn Slab.new(edge: Hop, first: Hop, second: Hop) -> Slab {
 // Returns a copy of the point that's inside. A point that's already there stays, so a droplet at
 // the origin of a vast box keeps its small coordinates.
 pub fn Cell.copy_inside(self, point: Vector) -> Hop {
+  claim result.is_copy_of(point.value(), @edges) and @holds(result.vector.value())
+
   var inside = Hop { vector: point, shift: Vector(0, 0, 0) }
   @a.bring_in(edit inside)
   @b.bring_in(edit inside)
@@ -35,6 +72,21 @@ pub fn Cell.copy_inside(self, point: Vector) -> Hop {
 }
 
 fn Slab.bring_in(self, edit point: Hop) {
+  claim @holds(point.vector.value())
+  claim every edges: SpecBasis {
+    every given: SpecVector {
+      if (old point).is_copy_of(given, edges) and @edge.is_repeat_of(edges) {
+        point.is_copy_of(given, edges)
+      }
+    }
+  }
+
+  claim every other: Slab {
+    if other.height(@edge.vector.value()) == 0 {
+      other.height(point.vector.value()) == other.height(old point.vector.value())
+    }
+  }
+
   count = quotient(point.vector.dot(@normal).neg(), @volume, :half_down)
   if not count.is_zero() { point = point.after_steps(count, @edge) }
 }
@@ -42,7 +94,39 @@ fn Slab.bring_in(self, edit point: Hop) {
 // How many steps along each edge may leave a point within reach of the cell.
 pub data Counts { a: List<Int>, b: List<Int>, c: List<Int> }
 
+pub spec fn Counts.has(self, steps: SpecVector) -> Bool {
+  is_among(steps.x, @a) and is_among(steps.y, @b) and is_among(steps.z, @c)
+}
+
+pub spec fn is_among(steps: Int, counts: [Int]) -> Bool {
+  any count in counts { count == steps }
+}
+
+// Whether these steps leave a point within reach of each of the three slabs.
+pub spec fn Cell.is_near(self, reach: Int, point: SpecVector, steps: SpecVector) -> Bool {
+  opaque
+  @a.is_near(reach, point, steps.x)
+    and @b.is_near(reach, point, steps.y)
+    and @c.is_near(reach, point, steps.z)
+}
+
+spec fn Slab.is_near(self, reach: Int, point: SpecVector, steps: Int) -> Bool {
+  limit = @volume.value() / 2 + reach * @normal_length.value()
+  -limit <= @height(point) + steps * @volume.value() <= limit
+}
+
+// A number of any size.
+spec data Steps { count: Int }
+
 pub fn Cell.counts_within(self, reach: Integer, point: Vector) -> Counts {
+  claim every steps: SpecVector {
+    if @is_near(reach.value(), point.value(), steps) { result.has(steps) }
+  } by {
+    prove is_among(Steps { count: steps.x }.count, result.a)
+    prove is_among(Steps { count: steps.y }.count, result.b)
+    prove is_among(Steps { count: steps.z }.count, result.c)
+  }
+
   Counts {
     a: @a.counts_within(reach, point),
     b: @b.counts_within(reach, point),
@@ -50,22 +134,47 @@ pub fn Cell.counts_within(self, reach: Integer, point: Vector) -> Counts {
   }
 }
 
-// The smallest come first, so that a search with too many links meets them before the empty
-// corners.
 fn Slab.counts_within(self, reach: Integer, point: Vector) -> List<Int> {
+  claim every steps: Steps {
+    if @is_near(reach.value(), point.value(), steps.count) { is_among(steps.count, result) }
+  }
+
   height = point.dot(@normal)
   limit = @volume.shr(1).add(reach.mul(@normal_length))
-  var counts = List<Int>()
-  for count in -@steps_in(limit.add(height))..=@steps_in(limit.sub(height)) { counts.push(count) }
+  (low, high) = (-@steps_in(limit.add(height)), @steps_in(limit.sub(height)))
+  prove every steps: Steps {
+    if @is_near(reach.value(), point.value(), steps.count) { low <= steps.count <= high }
+  }
+
+  smallest_first(low, high)
+}
+
+// In this order, a search with too many links meets them before it meets the empty corners.
+fn smallest_first(low: Int, high: Int) -> List<Int> {
+  claim every steps: Steps {
+    if low <= steps.count <= high { is_among(steps.count, result) }
+  }
+
+  var counts = List.filled_by(high + 1 - low, at => low + at)
+  prove every count in low..=high { counts[count - low] == count and counts.has(count) }
   counts.sort_by_int(count => count.abs())
+  prove every count in low..=high { counts.has(count) }
   counts
 }
 
 fn Slab.steps_in(self, room: Integer) -> Int {
+  claim @volume.value() > 0 and room.value() < (result + 1) * @volume.value()
+
   quotient(room, @volume, :floor).to_int() else panic("so long a reach has too many links")
 }
 
 pub fn Cell.moved(self, point: Hop, a: Int, b: Int, c: Int) -> Hop {
+  spec shift = @shift_for(SpecVector { x: a, y: b, z: c })
+  claim result.shift.value() == point.shift.value().plus(shift)
+  claim result.vector.value() == point.vector.value().plus(@edges.travel(shift)) by {
+    frame.no_copy_is_gained(@frame(), @edges, SpecVector { x: a, y: b, z: c })
+  }
+
   @a.moved(@b.moved(@c.moved(point, c), b), a)
 }
 
@@ -88,4 +197,59 @@ pub fn Cell.fewest_own_links(self, reach: Integer, dimensions: Int) -> Integer {
 
 fn quotient(amount: Integer, size: Integer, rounding: Round) -> Integer {
   amount.div_rounded(size, rounding) else panic("a box that isn't flat has a volume and edges")
+}
+
+proof fn slab_is_near(
+  slab: Slab,
+  reach: Int,
+  point: SpecVector,
+  steps: Int,
+  moved: SpecVector,
+  target: SpecVector,
+) {
+  require slab.height(moved) == slab.height(point) + steps * slab.volume.value()
+  require slab.holds(target), target.minus(moved).is_within(reach)
+  claim slab.is_near(reach, point, steps)
+
+  exact.dot_is_within_lengths(
+    target.minus(moved),
+    reach,
+    slab.normal.value(),
+    slab.normal_length.value(),
+  )
+  prove slab.height(target.minus(moved)) == slab.height(target) - slab.height(moved)
+}
+
+proof fn heights_add(slab: Slab, point: SpecVector, edges: SpecBasis, steps: SpecVector) {
+  claim slab.height(point.plus(edges.travel(steps)))
+    == slab.height(point)
+      + steps.x * slab.height(edges.a)
+      + steps.y * slab.height(edges.b)
+      + steps.z * slab.height(edges.c)
+}
+
+// A copy that reaches a point in the cell is one of those that are counted.
+pub proof fn reaching_copies_are_near(
+  cell: Cell,
+  reach: Int,
+  point: SpecVector,
+  shift: SpecVector,
+  target: SpecVector,
+) {
+  require cell.holds(target), target.minus(point.plus(cell.edges.travel(shift))).is_within(reach)
+  claim cell.is_near(reach, point, cell.steps_for(shift))
+  claim cell.shift_for(cell.steps_for(shift)) == shift by {
+    exact.travel_undoes_solve(cell.frame().shifts(), shift.times(cell.frame().shifts().volume()))
+  }
+
+  (short, steps) = (cell.frame().edges(), cell.steps_for(shift))
+  frame.no_copy_is_lost(cell.frame(), cell.edges, shift)
+  heights_add(cell.a, point, short, steps)
+  heights_add(cell.b, point, short, steps)
+  heights_add(cell.c, point, short, steps)
+
+  moved = point.plus(short.travel(steps))
+  slab_is_near(cell.a, reach, point, steps.x, moved, target)
+  slab_is_near(cell.b, reach, point, steps.y, moved, target)
+  slab_is_near(cell.c, reach, point, steps.z, moved, target)
 }

@@ -1,18 +1,32 @@
 // Ints that stand in for whole numbers of any size, and keep their order. Like a float's bits, a
 // *key* has a number's leading digits and a count of the rest. Close numbers may share one.
 
-import big { Integer, Nat }
+import big { Integer, Nat, bit_size, power }
 
 // This leaves room to count 4,000 dropped digits, and a float has at most 2,098 in any units.
 const kept_digits = 52
 const keys_per_doubling = 1 << (kept_digits - 1)
 
+pub spec fn key(number: Int) -> Int {
+  opaque
+  if number < 0 { -size_key(-number) } else { size_key(number) }
+}
+
+spec fn size_key(size: Int) -> Int {
+  excess(size) * keys_per_doubling + size / power(2, excess(size))
+}
+
+spec fn excess(size: Int) -> Int { max(bit_size(size) - kept_digits, 0) }
+
 pub fn key_of(number: Integer) -> Int {
-  key = key_of_size(number.magnitude)
-  if number.negative { -key } else { key }
+  claim result == key(number.value())
+
+  if number.negative { -key_of_size(number.magnitude) } else { key_of_size(number.magnitude) }
 }
 
 fn key_of_size(size: Nat) -> Int {
+  claim result == size_key(size.value())
+
   dropped = max(size.bit_length() - kept_digits, 0)
   leading = size.shr(dropped).to_u64() else panic("the other digits were dropped")
   dropped * keys_per_doubling + Int(leading)
@@ -24,9 +38,39 @@ pub fn log2_distance(low: Int, high: Int) -> F64 {
   (scaled(high, halvings) - scaled(low, halvings)).log2() + F64(halvings)
 }
 
-fn scaled(key: Int, halvings: Int) -> F64 {
-  dropped = dropped_from(key)
-  F64(key - key.sign() * dropped * keys_per_doubling).ldexp(dropped - halvings)
+fn scaled(packed: Int, halvings: Int) -> F64 {
+  dropped = dropped_from(packed)
+  F64(packed - packed.sign() * dropped * keys_per_doubling).ldexp(dropped - halvings)
 }
 
-fn dropped_from(key: Int) -> Int { max(key.abs() / keys_per_doubling - 1, 0) }
+fn dropped_from(packed: Int) -> Int { max(packed.abs() / keys_per_doubling - 1, 0) }
+
+pub proof fn keys_keep_order(low: Int, high: Int) {
+  require low <= high
+  claim key(low) <= key(high)
+
+  if low >= 0 { size_keys_keep_order(low, high) }
+  if high < 0 { size_keys_keep_order(-high, -low) }
+}
+
+proof fn size_keys_keep_order(low: Int, high: Int) {
+  require 0 <= low <= high
+  claim size_key(low) <= size_key(high)
+
+  big.bit_size_upper_bound(high)
+  big.bit_size_at_most(low, bit_size(high))
+  leading_digits_fit(low)
+  leading_digits_fit(high)
+}
+
+proof fn leading_digits_fit(size: Int) {
+  require size >= 0
+  claim size / power(2, excess(size)) < 2 * keys_per_doubling
+  claim excess(size) == 0 or size / power(2, excess(size)) >= keys_per_doubling
+
+  big.bit_size_upper_bound(size)
+  big.power_of_two_is_monotonic(bit_size(size), excess(size) + kept_digits)
+  big.exponents_add(2, excess(size), kept_digits)
+  big.power_of_two_is_shift(kept_digits)
+  if excess(size) > 0 { big.bit_size_lower_bound(size) }
+}

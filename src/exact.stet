@@ -29,6 +29,12 @@ pub spec fn SpecVector.dot(self, other: SpecVector) -> Int {
 
 pub spec fn SpecVector.length_squared(self) -> Int { @dot(self) }
 
+// Whether its length is at most this.
+pub spec fn SpecVector.is_within(self, length: Int) -> Bool {
+  opaque
+  length >= 0 and @length_squared() <= length * length
+}
+
 pub spec fn SpecVector.is_zero(self) -> Bool { @x == 0 and @y == 0 and @z == 0 }
 
 pub spec fn SpecVector.cross(self, other: SpecVector) -> SpecVector {
@@ -136,7 +142,7 @@ pub fn Vector.length_squared(self) -> Integer {
 }
 
 pub fn Vector.length_rounded_up(self) -> Integer {
-  claim result.value() >= 0 and result.value() * result.value() >= @value().length_squared()
+  claim @value().is_within(result.value())
 
   squared = @length_squared()
   var length = squared.magnitude.sqrt().to_integer()
@@ -303,4 +309,42 @@ pub proof fn stretching_keeps_flatness(edges: SpecBasis, x: Int, y: Int, z: Int)
     y,
     z,
   )
+}
+
+proof fn squares_keep_order(x: Int, limit: Int) {
+  require limit >= 0
+  claim (x * x <= limit * limit) == (-limit <= x <= limit)
+}
+
+pub proof fn coordinates_are_within_length(vector: SpecVector, length: Int) {
+  require vector.is_within(length)
+  claim vector.x.abs() <= length and vector.y.abs() <= length and vector.z.abs() <= length
+
+  squares_keep_order(vector.x, length)
+  squares_keep_order(vector.y, length)
+  squares_keep_order(vector.z, length)
+}
+
+proof fn products_keep_order(a: Int, most_a: Int, b: Int, most_b: Int) {
+  require 0 <= a <= most_a, 0 <= b <= most_b
+  claim a * b <= most_a * most_b
+}
+
+proof fn length_is_not_negative(vector: SpecVector) { claim vector.length_squared() >= 0 }
+
+// The Cauchy-Schwarz inequality, by Lagrange's identity.
+pub proof fn dot_is_within_lengths(a: SpecVector, a_length: Int, b: SpecVector, b_length: Int) {
+  require a.is_within(a_length), b.is_within(b_length)
+  claim a.dot(b).abs() <= a_length * b_length
+
+  prove a.dot(b) * a.dot(b) + a.cross(b).length_squared() == a.length_squared() * b.length_squared()
+
+  length_is_not_negative(a.cross(b))
+  products_keep_order(
+    a.length_squared(),
+    a_length * a_length,
+    b.length_squared(),
+    b_length * b_length,
+  )
+  squares_keep_order(a.dot(b), a_length * b_length)
 }

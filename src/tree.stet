@@ -10,8 +10,24 @@ pub data Bounds { low: [Int; 3], high: [Int; 3] }
 pub data Item { number: Size, center: [Int; 3], bounds: Bounds }
 
 pub type Tree { bounds: Bounds, contents: Contents }
+  claim every item in @contents.items() { @bounds.contains(item.bounds) }
 
 type Contents = leaf(List<Item>) | fork(Tree, Tree)
+
+pub spec fn Tree.items(self) -> [Item] { @contents.items() }
+
+spec fn Contents.items(self) -> [Item] {
+  match self {
+    :leaf(items) => items
+    :fork(lower, upper) => lower.contents.items() + upper.contents.items()
+  }
+}
+
+spec fn Bounds.contains(self, other: Bounds) -> Bool {
+  every axis in 0..3 {
+    @low[axis] <= other.low[axis] and other.high[axis] <= @high[axis]
+  }
+}
 
 // Bounds that only touch overlap too.
 pub fn Bounds.overlaps(self, other: Bounds) -> Bool {
@@ -24,6 +40,8 @@ pub fn Bounds.overlaps(self, other: Bounds) -> Bool {
 }
 
 fn Bounds.union(self, other: Bounds) -> Bounds {
+  claim result.contains(self) and result.contains(other)
+
   var both = self
   for axis in 0..3 {
     both.low[axis] = min(@low[axis], other.low[axis])
@@ -36,6 +54,8 @@ fn Bounds.union(self, other: Bounds) -> Bounds {
 // It leaves the items in the tree's order, in which those that are close mostly come together.
 pub fn Tree.of(edit items: [Item]) -> Tree {
   require items.size > 0
+  claim is_permutation(items, old items) and result.items() == items
+  decreases items.size
 
   if items.size <= leaf_size {
     var bounds = items[0].bounds
@@ -43,12 +63,36 @@ pub fn Tree.of(edit items: [Item]) -> Tree {
     return Tree { bounds, contents: :leaf(items) }
   }
 
-  axis = widest_axis(items)
   half = items.size / 2
-  sorted.select_nth(edit items, half, (a, b) => a.center[axis] < b.center[axis])
+  put_lowest_first(edit items, half)
+  spec halved = items
   lower = Tree.of(edit items[..half])
   upper = Tree.of(edit items[half..])
+  prove is_permutation(items[..half], halved[..half])
+    and is_permutation(items[half..], halved[half..])
+  prove items == items[..half] + items[half..] and halved == halved[..half] + halved[half..]
+  prove is_permutation(items, halved)
+  proof permutation_transitive(items, halved, old items)
   Tree { bounds: lower.bounds.union(upper.bounds), contents: :fork(lower, upper) }
+}
+
+// Moves this many of the lowest items to the front, along the axis where they're spread widest.
+fn put_lowest_first(edit items: [Item], count: Int) {
+  claim is_permutation(items, old items)
+
+  axis = widest_axis(items)
+  var heights = items.map(item => item.center[axis])
+  sorted.select_nth(edit heights, count, (a, b) => a < b)
+
+  // Those that tie with the divider go between the lower ones and the higher.
+  var placed = 0
+  for most in [heights[count] - 1, heights[count]] {
+    for at in placed..items.size {
+      if items[at].center[axis] > most { continue }
+      items.swap(placed, at)
+      placed += 1
+    }
+  }
 }
 
 // Taking the axes in turn would waste splits on a sheet or a thread, whose halves would overlap.
@@ -64,6 +108,11 @@ fn widest_axis(items: [Item]) -> Int {
 
 // Adds the number of each item that overlaps the region.
 pub fn Tree.collect(self, region: Bounds, edit numbers: List<Size>) {
+  claim every number in old numbers { numbers.has(number) }
+  claim every item in @items() {
+    if item.bounds.overlaps(region) { numbers.has(item.number) }
+  }
+
   match @contents {
     :leaf(items) => for item in items {
       if item.bounds.overlaps(region) { numbers.push(item.number) }
