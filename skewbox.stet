@@ -89,7 +89,20 @@ pub fn find_links<n>(
   cutoff: F64,
   limit: Int,
 ) -> List<Link<n>> fails Problem {
-  neighbors.find(box, points, List.filled(points.size, 0.0), cutoff, limit)
+  claim if succeeds {
+    result.size <= limit
+      and neighbors.are_all_in_reach(result, box, points, points.map(_ => 0.0), cutoff)
+  }
+
+  claim if not neighbors.are_all_finite(points, [cutoff]) {
+    fails :not_finite
+  } else if cutoff < 0.0 {
+    fails :negative_reach
+  } else {
+    succeeds or fails :too_many or fails :too_far
+  }
+
+  neighbors.find(box, points, points.map(_ => 0.0), cutoff, limit)
 }
 
 // The same, where two points reach as far as the sum of their radii.
@@ -99,6 +112,20 @@ pub fn find_links_by_radii<n>(
   radii: [F64],
   limit: Int,
 ) -> List<Link<n>> fails Problem {
+  claim if succeeds {
+    result.size <= limit and neighbors.are_all_in_reach(result, box, points, radii, 0.0)
+  }
+
+  claim if radii.size != points.size {
+    fails :radii_mismatch
+  } else if not neighbors.are_all_finite(points, radii) {
+    fails :not_finite
+  } else if (any radius in radii { radius < 0.0 }) {
+    fails :negative_reach
+  } else {
+    succeeds or fails :too_many or fails :too_far
+  }
+
   neighbors.find(box, points, radii, 0.0, limit)
 }
 

@@ -325,6 +325,21 @@ pub proof fn coordinates_are_within_length(vector: SpecVector, length: Int) {
   squares_keep_order(vector.z, length)
 }
 
+pub proof fn longer_lengths_hold_it(vector: SpecVector, length: Int, longer: Int) {
+  require vector.is_within(length), length <= longer
+  claim vector.is_within(longer)
+
+  squares_keep_order(length, longer)
+}
+
+pub proof fn scaling_keeps_within(vector: SpecVector, length: Int, scale: Int) {
+  require scale > 0
+  claim vector.times(scale).is_within(length * scale) == vector.is_within(length)
+
+  length_scales(vector, scale)
+  scaling_keeps_order(vector.length_squared(), length * length, scale)
+}
+
 proof fn products_keep_order(a: Int, most_a: Int, b: Int, most_b: Int) {
   require 0 <= a <= most_a, 0 <= b <= most_b
   claim a * b <= most_a * most_b

@@ -1,8 +1,31 @@
 // Links between points, and walks along them.
 
+import ./exact { SpecVector, shift_of }
+
 // Joins point number `from` to the copy of point number `to` that `shift` leads to. A link can be
 // walked either way, and may join a point to its own copy.
 pub data Link<n> { from: Int, to: Int, shift: [Int; n] }
+
+// What a Link stands for, in claims. Its shift may be of any size.
+pub spec data SpecLink { from: Int, to: Int, shift: SpecVector }
+
+pub spec fn value_of<n>(link: Link<n>) -> SpecLink {
+  SpecLink { from: link.from, to: link.to, shift: shift_of(link.shift) }
+}
+
+pub spec fn SpecLink.reversed(self) -> SpecLink {
+  SpecLink { from: @to, to: @from, shift: @shift.times(-1) }
+}
+
+// Whether it runs to a higher point, or to its own with a shift whose first nonzero is positive.
+pub spec fn SpecLink.is_forward(self) -> Bool {
+  SpecVector { x, y, z } = @shift
+  @from < @to or (@from == @to and (if x != 0 { x } else if y != 0 { y } else { z }) > 0)
+}
+
+pub spec fn SpecLink.is_among<n>(self, links: [Link<n>]) -> Bool {
+  any link in links { value_of(link) == self }
+}
 
 // One link of a walk, by its number. Walking it backward subtracts its shift.
 pub data Leg { link: Size, is_forward: Bool }

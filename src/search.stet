@@ -4,26 +4,71 @@
 // a point that's near the cell asks the tree who may be within its reach, and tests them exactly.
 
 import big { Integer }
-import ./cell { Cell }
+import ./cell { Cell, is_among }
 import ./coarse { key_of }
-import ./exact { Basis, Vector }
+import ./exact { SpecVector, Vector, shift_of }
 import ./hop { Hop }
-import ./links { Link }
-import ./padding { leading }
+import ./links { Link, SpecLink, value_of }
+import ./padding { is_own, leading }
 import ./problem { Problem }
 import ./tree { Bounds, Item, Tree }
 
+part proofs/search
+
 // A point's copy that's inside the cell, and its radius.
-pub data Site { inside: Hop, radius: Integer }
+pub data Site { inside: Hop, radius: Integer, given: ProofOnly<SpecVector> }
+
+pub fn Site.new(home: Cell, point: Vector, radius: Integer) -> Site {
+  Site { inside: home.copy_inside(point), radius, given: proof_only(point.value()) }
+}
 
 // Two sites reach as far as the cutoff plus both of their radii.
-pub data Scene { cell: Cell, sites: List<Site>, cutoff: Integer }
+pub data Scene { cell: Cell, sites: List<Site>, cutoff: Integer, largest_radius: Integer }
+
+pub spec fn Scene.is_valid(self) -> Bool {
+  opaque
+  @cutoff.value() >= 0 and every site in @sites {
+    site.radius.value() >= 0
+      and site.inside.is_copy_of(site.given, @cell.edges)
+      and @cell.holds(site.inside.vector.value())
+  }
+}
+
+// Whether the copy that a link names is within reach.
+pub spec fn Scene.reaches(self, link: SpecLink) -> Bool {
+  opaque
+  from = @sites.get(link.from) else return false
+  to = @sites.get(link.to) else return false
+  way = to.given.minus(from.given).plus(@cell.edges.travel(link.shift))
+  way.is_within(@cutoff.value() + from.radius.value() + to.radius.value())
+}
+
+// Whether no link crosses an edge that was added to a line or a plane.
+pub spec fn Scene.has_dimensions(self, n: Int) -> Bool {
+  opaque
+  1 <= n <= 3 and every link: SpecLink {
+    if @reaches(link) { is_own(link.shift, n) }
+  }
+}
 
 // `count` includes the links whose shifts don't fit in an Int, since `:too_many` comes first.
 type Tally<n> { links: List<Link<n>>, count: Int, limit: Int }
 
 // The links come in no particular order.
 pub fn Scene.links<n>(self, limit: Int) -> List<Link<n>> {
+  proved require @is_valid(), @has_dimensions(n)
+  claim succeeds or fails :too_many or fails :too_far
+  claim if succeeds {
+    result.size <= limit
+      and every link in result { value_of(link).is_forward() and @reaches(value_of(link)) }
+  }
+
+  claim if succeeds {
+    every link: SpecLink {
+      if link.is_forward() and @reaches(link) { link.is_among(result) }
+    }
+  }
+
   if limit < 0 { fail Problem.too_many }
   if @sites.is_empty() { return [] }
   if @has_too_many_copies(n, limit) or @is_too_crowded(limit) { fail Problem.too_many }
@@ -31,8 +76,32 @@ pub fn Scene.links<n>(self, limit: Int) -> List<Link<n>> {
   (index, turns) = @indexed()
   var tally = Tally<n> { links: [], count: 0, limit }
   var is_done = List.filled(@sites.size, false)
-  for number in turns {
+  prove every link: SpecLink {
+    if @reaches(link) {
+      @reaches(link.reversed()) and 0 <= link.from < @sites.size and 0 <= link.to < @sites.size
+    }
+  } by {
+    reach_is_mutual(self, link)
+  }
+
+  for at, number in turns {
+    invariant tally.is_sound(self) and tally.limit == limit and is_done.size == @sites.size
+    invariant every other in 0..@sites.size { is_done[other] or turns[at..].has(other) }
+    invariant every link: SpecLink {
+      if link.is_forward() and @reaches(link) and (is_done[link.from] or is_done[link.to]) {
+        tally.covers(link)
+      }
+    }
+
     @take_turn(number, index, is_done, edit tally)
+    prove every link: SpecLink {
+      if link.from < link.to and @reaches(link) and @is_due(link.reversed(), number, is_done) {
+        tally.covers(link)
+      }
+    } by {
+      prove tally.covers(link.reversed())
+    }
+
     is_done[number] = true
   }
 
@@ -42,12 +111,7 @@ pub fn Scene.links<n>(self, limit: Int) -> List<Link<n>> {
 
 // Whether one site surely has too many links to its own copies, which might be too many to count.
 fn Scene.has_too_many_copies(self, dimensions: Int, limit: Int) -> Bool {
-  var largest = Integer.from_int(0)
-  for site in @sites {
-    if site.radius.compare(largest) > 0 { largest = site.radius }
-  }
-
-  fewest = @cell.fewest_own_links(@cutoff.add(largest.mul_int(2)), dimensions)
+  fewest = @cell.fewest_own_links(@cutoff.add(@largest_radius.mul_int(2)), dimensions)
   fewest.compare(Integer.from_int(limit)) > 0
 }
 
@@ -73,13 +137,27 @@ fn Scene.is_too_crowded(self, limit: Int) -> Bool {
 // radii go first, so that one large site doesn't make all the others look far. Otherwise they keep
 // the tree's order, in which each turn reads much the same memory as the last.
 fn Scene.indexed(self) -> (Tree, List<Size>) {
+  claim @is_indexed_by(result.0.items())
+  claim every number in 0..@sites.size { result.1.has(number) }
+  claim every later, number in result.1 {
+    every earlier in 0..later { @digits(number) <= @digits(result.1[earlier]) }
+  }
+
   var items = List.filled_by(@sites.size, number => {
-    Site { inside, radius } = @sites[number]
+    Site { inside, radius, given: _ } = @sites[number]
     Item { number, center: keys_of(inside.vector), bounds: bounds_around(inside.vector, radius) }
   })
 
+  spec given = items
   index = Tree.of(edit items)
+  prove every number in 0..@sites.size {
+    items.has(given[number]) and given[number].number == number
+  }
+
+  prove @is_indexed_by(items)
   var turns = items.map(item => item.number)
+  prove every number in 0..@sites.size { turns.has(given[number].number) }
+  prove every number in turns { number < @sites.size }
   digits = @sites.map(site => site.radius.magnitude.bit_length())
   turns.sort_by_int(number => -digits[number])
   (index, turns)
@@ -87,13 +165,64 @@ fn Scene.indexed(self) -> (Tree, List<Size>) {
 
 // Adds a site's links to itself, and to the sites that haven't had their turn.
 fn Scene.take_turn<n>(self, number: Size, index: Tree, is_done: [Bool], edit tally: Tally<n>) {
+  proved require @is_valid(), @has_dimensions(n), @is_indexed_by(index.items())
+  proved require tally.is_sound(self), is_done.size == @sites.size
+  proved require every other in 0..@sites.size {
+    is_done[other] or @digits(other) <= @digits(number)
+  }
+
+  claim succeeds or fails :too_many
+  claim if succeeds { tally.is_sound(self) and tally.follows(old tally) }
+  claim if succeeds {
+    every link: SpecLink {
+      if @is_due(link, number, is_done) { tally.covers(link) }
+    }
+  }
+
   site = @sites[number]
 
   // None of those has more than twice its radius.
   counts = @cell.counts_within(@cutoff.add(site.radius.mul_int(3)), site.inside.vector)
-  for c in counts.c {
-    for b in counts.b {
-      for a in counts.a {
+  prove every link: SpecLink {
+    if @is_due(link, number, is_done) {
+      counts.has(@steps_to_start(link))
+        and @cell.shift_for(@steps_to_start(link)) == @shift_to_start(link)
+    }
+  } by {
+    due_links_are_near(self, link)
+  }
+
+  for k, c in counts.c {
+    invariant tally.is_sound(self) and tally.follows(old tally)
+    invariant every link: SpecLink {
+      if @is_due(link, number, is_done) and is_among(@steps_to_start(link).z, counts.c[..k]) {
+        tally.covers(link)
+      }
+    }
+
+    spec before_plane = tally
+    for j, b in counts.b {
+      invariant tally.is_sound(self) and tally.follows(before_plane)
+      invariant every link: SpecLink {
+        if @is_due(link, number, is_done)
+            and @steps_to_start(link).z == c
+            and is_among(@steps_to_start(link).y, counts.b[..j]) {
+          tally.covers(link)
+        }
+      }
+
+      spec before_row = tally
+      for i, a in counts.a {
+        invariant tally.is_sound(self) and tally.follows(before_row)
+        invariant every link: SpecLink {
+          if @is_due(link, number, is_done)
+              and @steps_to_start(link).z == c
+              and @steps_to_start(link).y == b
+              and is_among(@steps_to_start(link).x, counts.a[..i]) {
+            tally.covers(link)
+          }
+        }
+
         @look_around(number, @cell.moved(site.inside, a, b, c), index, is_done, edit tally)
       }
     }
@@ -109,23 +238,81 @@ fn Scene.look_around<n>(
   is_done: [Bool],
   edit tally: Tally<n>,
 ) {
+  proved require @is_valid(), @has_dimensions(n), @is_indexed_by(index.items())
+  proved require tally.is_sound(self), is_done.size == @sites.size, @is_copy(start, number)
+  claim succeeds or fails :too_many
+  claim if succeeds { tally.is_sound(self) and tally.follows(old tally) }
+  claim if succeeds {
+    every link: SpecLink {
+      if @is_due(link, number, is_done) and link == @link_from(number, start, link.to) {
+        tally.covers(link)
+      }
+    }
+  }
+
   own_reach = @cutoff.add(@sites[number].radius)
-  var nearby = List<Size>()
-  index.collect(bounds_around(start.vector, own_reach), edit nearby)
-  for other in nearby {
-    Site { inside, radius } = @sites[other]
-    if not is_done[other] and is_within(inside.vector.minus(start.vector), own_reach.add(radius)) {
-      tally.add(number, other, inside.shift.minus(start.shift))
+  prove every other, site in @sites {
+    @reaches(@link_from(number, start, other))
+      == site.touches(start.vector.value(), own_reach.value())
+  } by {
+    copies_are_as_far_as_links(self, @link_from(number, start, other), start.vector.value())
+  }
+
+  nearby = @sites_near(start.vector, own_reach, index)
+  for at, other in nearby {
+    invariant tally.is_sound(self) and tally.follows(old tally)
+    invariant every seen in nearby[..at] {
+      seen < @sites.size
+        and if @is_due(@link_from(number, start, seen), number, is_done) {
+          tally.covers(@link_from(number, start, seen))
+        }
+    }
+
+    if not is_done[other] and @sites[other].is_touching(start.vector, own_reach) {
+      prove @reaches(@link_from(number, start, other))
+      tally.add(number, other, @sites[other].inside.shift.minus(start.shift), proof_only(self))
     }
   }
 }
 
-fn is_within(way: Vector, reach: Integer) -> Bool {
-  way.length_squared().compare(reach.mul(reach)) <= 0
+// The numbers of the sites that touch a ball, and of some that only touch its bounds.
+fn Scene.sites_near(self, center: Vector, radius: Integer, index: Tree) -> List<Size> {
+  proved require @is_indexed_by(index.items())
+  claim every number, site in @sites {
+    if site.touches(center.value(), radius.value()) { result.has(number) }
+  }
+
+  region = bounds_around(center, radius)
+  prove every number, site in @sites {
+    if site.touches(center.value(), radius.value()) {
+      any item in index.items() { item.number == number and item.bounds.overlaps(region) }
+    }
+  } by {
+    touching_sites_overlap(self, number, index.items(), region, center.value(), radius.value())
+  }
+
+  var numbers = List<Size>()
+  index.collect(region, edit numbers)
+  numbers
+}
+
+fn Site.is_touching(self, center: Vector, radius: Integer) -> Bool {
+  claim if radius.value() + @radius.value() >= 0 {
+    result == @touches(center.value(), radius.value())
+  }
+
+  reach = radius.add(@radius)
+  @inside.vector.minus(center).length_squared().compare(reach.mul(reach)) <= 0
 }
 
 // A site meets each of its own links from both ends, and any other link just once.
-fn Tally.add(edit self, from: Int, to: Int, shift: Vector) {
+fn Tally.add(edit self, from: Int, to: Int, shift: Vector, scene: ProofOnly<Scene>) {
+  spec link = SpecLink { from, to, shift: shift.value() }
+  proved require @is_sound(scene), scene.has_dimensions(n), scene.reaches(link)
+  claim succeeds or fails :too_many
+  claim if succeeds { @is_sound(scene) and @follows(old self) and @covers(link) }
+
+  proof reach_is_mutual(scene, link)
   if from > to {
     @push(to, from, shift.negated())
   } else if from < to or starts_positive(shift) {
@@ -144,12 +331,18 @@ fn starts_positive(shift: Vector) -> Bool {
 }
 
 fn narrowed<n>(shift: Vector) -> [Int; n]? {
+  claim if n >= 1 and is_own(shift.value(), n) and result is some(narrow) {
+    shift_of(narrow) == shift.value()
+  }
+
   leading<Int, n>([try shift.x.to_int(), try shift.y.to_int(), try shift.z.to_int()])
 }
 
 fn keys_of(point: Vector) -> [Int; 3] { [key_of(point.x), key_of(point.y), key_of(point.z)] }
 
 fn bounds_around(center: Vector, radius: Integer) -> Bounds {
+  claim is_around(result, center.value(), radius.value())
+
   Vector { x, y, z } = center
   Bounds {
     low: [key_of(x.sub(radius)), key_of(y.sub(radius)), key_of(z.sub(radius))],
