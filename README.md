@@ -1,5 +1,5 @@
 # skewbox
-Geometry in a slanted box that repeats forever, in one, two or three dimensions. It finds the truly nearest copy of a point in any box that isn't all but flat, unwraps tracks that jumped across the walls, and reassembles linked groups or reports that they go on forever.
+Geometry in a slanted box that repeats forever, in one, two or three dimensions. It finds the truly nearest copy of a point in any box that isn't all but flat, unwraps tracks that jumped across the walls, links the points that are within reach of each other, and reassembles linked groups or reports in how many directions they go on forever.
 
 Add it to a program with `stet add DIR geometry/skewbox`, where DIR is this folder.
 
@@ -26,6 +26,33 @@ fn main() {
 
 demo/main.stet is a longer tour, in three dimensions. Build it with `stet build demo/main.stet -o tmp/demo`.
 
+## From positions to what they make
+This finds the bonds in diamond's two-atom cell, and sees that they make a framework.
+
+```stet
+import geometry/skewbox { PeriodicBox, find_links, link_displacement, reassemble }
+
+fn main() {
+  box = PeriodicBox([[0.0, 2.0, 2.0], [2.0, 0.0, 2.0], [2.0, 2.0, 0.0]])
+  atoms = [[0.0, 0.0, 0.0], [1.0, 1.0, 1.0]]
+  (cutoff, limit) = (1.8, 100)
+
+  bonds = find_links(box, atoms, cutoff, limit)
+  first = link_displacement(box, atoms, bonds[0])
+  Console.print("{bonds.size} bonds")  // 4 bonds
+  Console.print("{first.shift} {first.vector}")  // [-1, 0, 0] [1, -1, -1]
+
+  for group in reassemble(box, atoms, bonds).groups {
+    kind = ["molecule", "chain", "sheet", "framework"][group.directions]
+    Console.print("{group.members} make a {kind}")  // [0, 1] make a framework
+  }
+}
+```
+
+A copy at exactly the cutoff is linked, and so are two points in the same place. The reach may be zero or many boxes long, so a pair may have several links, and a point may link to its own copies.
+
+Each link comes once, from the lower point number to the higher. For a point's own copy, the first nonzero number of the shift is positive. Links are sorted by `from`, then `to`, then `shift`.
+
 ## Calls
 A *shift* is a whole number for each edge, and moving a point by one gives a *copy* of it. Shifts always count the edges that you gave. Points needn't be inside the box.
 
@@ -38,7 +65,10 @@ A *shift* is a whole number for each edge, and moving a point by one gives a *co
 | `unwrap(box, track)` | Each point's copy nearest to the one before. That's the true path if each step was less than half the shortest of the short edges. |
 | `Tracker<3>()`, `tracker.follow(box, point)` | The same, a point at a time, in a box that doesn't change. |
 | `nearest_links(box, points, pairs)` | A link to the nearest copy, for each pair of point numbers. For any other copy, write `Link { from, to, shift }`. |
-| `reassemble(box, points, links)` | Where each point goes, and the groups. Each is `:whole`, or `:endless` with a loop of links that shows why. |
+| `find_links(box, points, cutoff, limit)` | A link from each point to every copy of every point that's at most `cutoff` away. |
+| `find_links_by_radii(box, points, radii, limit)` | The same, where two points reach as far as the sum of their radii. |
+| `link_displacement(box, points, link)` | The displacement to the copy that a link names, nearest or not. It checks only the link's two ends. |
+| `reassemble(box, points, links)` | Where each point goes, and the groups. Each is `:whole`, or `:endless` with a loop of links that shows why. Its `directions` are the most loops it has whose total shifts are linearly independent. |
 
 A call fails with a `Problem`:
 - `:flat` if the box has no volume, or so little that rounding could account for it. That's at most 2^-48 of the product of its edges' lengths, so being thin doesn't make a box flat. The limit is fixed, and errs both ways, since the edges alone can't tell a sliver that was meant from one that rounding made. A cube that's sheared far enough is refused, as (1, 0, 0), (2e7, 1, 0), (2e7, 0, 1) is. A flat cell that was worked out from angles, such as three of 120°, may be accepted.
@@ -46,6 +76,13 @@ A call fails with a `Problem`:
 - `:too_far` if a shift doesn't fit in an Int, or a coordinate in an F64.
 - `:no_such_point(number)` if a link names a point that isn't in the list.
 - `:box_changed` if a tracker is given a box other than its own. No other call fails with it.
+
+Finding links fails with the first of these that applies:
+1. `:radii_mismatch` if there isn't one radius for each point.
+2. `:not_finite` for any point, cutoff or radius.
+3. `:negative_reach` if a cutoff or a radius is negative, which -0 isn't.
+4. `:too_many` if there are more links than `limit`. Its cost goes by the points and the limit, so choose a limit that fits your memory, at 40 bytes a link.
+5. `:too_far` if the shift of one of the links doesn't fit in an Int.
 
 ## Ties
 A tie isn't refused, in a link or in a track. **At exactly half a box, the result depends on which copy you wrote,** and so can whether a group is endless. In a line of 10, `nearest_links` makes a ring through 0, 2 and 5 whole, and one through 0, 2 and -5 endless. A link with its own shift settles it.
@@ -78,9 +115,27 @@ fn main() {
 ## Exactness and speed
 Each float is taken at its exact value, and rounding never decides a shift. A shortcut in floats answers when one copy is clearly the nearest. Otherwise an exact search in big integers does.
 
-Positions and short edges are rounded once. A displacement's vector is off by at most 1e-10 of its own length, so it's zero exactly when one point is a copy of the other. It's also off by at most 1e-13 of the distance between the points as you gave them.
+Positions, short edges and the vectors of links are rounded once. Any other displacement's vector is off by at most 1e-10 of its own length, so it's zero exactly when one point is a copy of the other. It's also off by at most 1e-13 of the distance between the points as you gave them.
 
 On one core, bench/main.stet makes a box in about 20 µs. A displacement takes 60 ns, or 300 ns if the copy is a thousand times nearer than the point as given, or 3 µs at a tie. Linking and reassembling a million points with three million links takes a second and 300 MB.
+
+### Finding links
+This takes no shortcut in floats: every link is decided in big integers, so a tie costs no more. At a fixed density, time and memory grow about in step with the points and links. bench/links.stet times a million points on one core, and peaks under 800 MB.
+
+| A million points | Links | Time |
+|-|-:|-:|
+| A liquid in a cube | 6 million | 6.6 s |
+| The same in a heavily sheared box, having drifted up to 5,000 boxes | 6 million | 7.0 s |
+| A droplet in a cube of 1e9 | 5.9 million | 5.7 s |
+| A liquid of mixed radii, one of which reaches a quarter of the box | about 6 million | 7.9 s |
+| A crystal in the sheared box, with `reassemble` | 3 million | 5.5 s |
+| That crystal in the vast cube, with a cutoff that takes in every pair | `:too_many` | 0.3 s |
+
+These inputs are slower:
+- **A reach that's longer than a short edge,** since each copy near the box is searched from. One point's 2 million links to itself take 4 s, and a million points in a box one point thick take 13 s.
+- **A tiny number that isn't zero,** since all of them are worked with to as many binary places as the finest. One coordinate of 1e-300 takes the liquid to 15 s and 1.2 GB.
+- **Many large radii that just miss many small points.** A point tests every other in the cube around its reach, at about 0.4 µs each. A hundred giants that each have the whole liquid in a corner of that cube take 50 s.
+- **Unlinked points that agree to 15 digits in every coordinate,** once they're brought into the box around the origin. Each such pair is tested, so 10,000 of them take 4 s.
 
 ## What's proved
 These hold in one, two and three dimensions, with each of your floats at its exact value. They cover the calls that return, so they don't rule out a panic.
@@ -99,14 +154,20 @@ These hold in one, two and three dimensions, with each of your floats at its exa
 - Each image from `unwrap`, a tracker or `reassemble` is what `box.image` gives for that point and shift.
 - Whatever boxes a tracker is given, the images that it returns are all copies in boxes with equal edges. Each step between them is a shortest one in the first of those boxes, unless the shortcut gave it, which is only tested.
 
+**Found links,** when the call succeeds
+- Every copy that's within the cutoff, or the sum of the radii, is linked, and no other is. Each link runs in the direction given above, and there are no more than the limit.
+
 **Groups,** when `reassemble` succeeds
 - Two points share a group exactly when links lead from one to the other.
 - A group is called endless exactly when some loop of its links has a nonzero total shift. The loop that's reported is such a loop, with its true total.
+- A group has as many loops with linearly independent total shifts as its `directions`, and no more. That's 0 exactly when it's whole.
 - In a whole group, the shifts of each link's ends differ by exactly the link's. Even an endless group is one piece, in which such links lead from its first point to every other.
 - Each group's `members` are exactly its points, in order, and the first has no shift. Groups are in the order of their first points.
 
 **Refusals**
 - `reassemble` and `nearest_links` never accept a link to a point that's missing. `reassemble` then fails with a missing point's number, and any number that `nearest_links` reports is one too.
+- `link_displacement` fails with a missing end's number exactly when an end is missing. When it succeeds, it gives the link's shift.
+- Finding links fails with `:radii_mismatch`, `:not_finite` and `:negative_reach` exactly as listed above. Its only other refusals are `:too_many` and `:too_far`.
 - A tracker fails with `:box_changed` exactly when the box's edges differ from those in which it first accepted a point, whatever the point. `unwrap` never does.
 - A tracker stays as it was when it refuses a box or a point.
 
@@ -119,8 +180,11 @@ These hold in one, two and three dimensions, with each of your floats at its exa
 - Every position, vector and length that's returned as floats. Positions and vectors are compared with exact whole numbers, down to a point and its own copy.
 - That `short_edges` keeps the shortest first, and that no equivalent edges at all are shorter.
 - That swapping two points gives the opposite shift, and that a reported loop passes no point twice.
+- **That finding links gives `:too_many` and `:too_far` only when they apply,** and in that order. It's compared with a plain model that tries every pair at every shift, at exactly the limit and one below it.
+- That other copies of the points, or equivalent edges, make the same groups with the same directions. That follows from what's proved, but isn't proved itself.
+- The time and memory that finding links takes, or refusing to, which are only measured.
 - That the programs on this page print what they say.
 - That good points and links are answered, and `:too_far` is given only as listed above.
 
 ## What's checked at run time
-A box of more than three dimensions, or of none, is the caller's mistake, which a `require` stops. An index or a sum that isn't proved safe is checked, so a bug there would panic and not give a wrong answer.
+A box of more than three dimensions, or of none, is the caller's mistake, which a `require` stops. That found links are sorted, and that none comes twice, is checked on every call. An index or a sum that isn't proved safe is checked, so a bug there would panic and not give a wrong answer.
