@@ -127,12 +127,12 @@ This takes no shortcut in floats: every link is decided in big integers, so a ti
 | A liquid in a cube | 6 million | 6.6 s |
 | The same in a heavily sheared box, having drifted up to 5,000 boxes | 6 million | 7.0 s |
 | A droplet in a cube of 1e9 | 5.9 million | 5.7 s |
-| A liquid of mixed radii, one of which reaches a quarter of the box | about 6 million | 7.9 s |
+| A liquid of mixed radii, one of which takes in a quarter of the points | about 6 million | 7.9 s |
 | A crystal in the sheared box, with `reassemble` | 3 million | 5.5 s |
 | That crystal in the vast cube, with a cutoff that takes in every pair | `:too_many` | 0.3 s |
 
 These inputs are slower:
-- **A reach that's longer than a short edge,** since each copy near the box is searched from. One point's 2 million links to itself take 4 s, and a million points in a box one point thick take 13 s.
+- **A reach that's longer than a short edge,** since each copy near the box is searched from. One point's 2 million links to itself take 4 s, and a million points in a slanted needle of a box, thinner than the cutoff, take 13 s.
 - **A tiny number that isn't zero,** since all of them are worked with to as many binary places as the finest. One coordinate of 1e-300 takes the liquid to 15 s and 1.2 GB.
 - **Many large radii that just miss many small points.** A point tests every other in the cube around its reach, at about 0.4 µs each. A hundred giants that each have the whole liquid in a corner of that cube take 50 s.
 - **Unlinked points that agree to 15 digits in every coordinate,** once they're brought into the box around the origin. Each such pair is tested, so 10,000 of them take 4 s.

@@ -7,7 +7,7 @@ import ./frame { Frame }
 import ./hop { Hop }
 
 // The space between two opposite walls, which `edge` leads across. A point is in it if its dot
-// product with `normal` is within half of `volume`, which is the edge's.
+// product with `normal` is within half of `volume`, which is the edge's own dot product with it.
 type Slab { edge: Hop, normal: Vector, normal_length: Integer, volume: Integer }
   claim @volume.value() == @edge.vector.value().dot(@normal.value()) and @volume.value() >= 0
   claim @normal.value().is_within(@normal_length.value())
@@ -121,10 +121,6 @@ spec data Steps { count: Int }
 pub fn Cell.counts_within(self, reach: Integer, point: Vector) -> Counts {
   claim every steps: SpecVector {
     if @is_near(reach.value(), point.value(), steps) { result.has(steps) }
-  } by {
-    prove is_among(Steps { count: steps.x }.count, result.a)
-    prove is_among(Steps { count: steps.y }.count, result.b)
-    prove is_among(Steps { count: steps.z }.count, result.c)
   }
 
   Counts {
@@ -217,7 +213,6 @@ proof fn slab_is_near(
     slab.normal.value(),
     slab.normal_length.value(),
   )
-  prove slab.height(target.minus(moved)) == slab.height(target) - slab.height(moved)
 }
 
 proof fn heights_add(slab: Slab, point: SpecVector, edges: SpecBasis, steps: SpecVector) {

@@ -70,7 +70,5 @@ proof fn leading_digits_fit(size: Int) {
 
   big.bit_size_upper_bound(size)
   big.power_of_two_is_monotonic(bit_size(size), excess(size) + kept_digits)
-  big.exponents_add(2, excess(size), kept_digits)
-  big.power_of_two_is_shift(kept_digits)
   if excess(size) > 0 { big.bit_size_lower_bound(size) }
 }

@@ -98,7 +98,6 @@ fn spans_of<n>(grown: Forest<n>, links: [Link<n>]) -> List<Span> {
 
   var spans = List.filled(grown.roots.size, Span())
   for at, link in links {
-    invariant spans.size == grown.roots.size
     invariant every group, found in spans { is_basis(found.basis(), group, grown, links[..at]) }
 
     spans[grown.nodes[link.from].group].add(total_around(link, grown))

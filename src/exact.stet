@@ -319,33 +319,12 @@ proof fn squares_keep_order(x: Int, limit: Int) {
 pub proof fn coordinates_are_within_length(vector: SpecVector, length: Int) {
   require vector.is_within(length)
   claim vector.x.abs() <= length and vector.y.abs() <= length and vector.z.abs() <= length
-
-  squares_keep_order(vector.x, length)
-  squares_keep_order(vector.y, length)
-  squares_keep_order(vector.z, length)
-}
-
-pub proof fn longer_lengths_hold_it(vector: SpecVector, length: Int, longer: Int) {
-  require vector.is_within(length), length <= longer
-  claim vector.is_within(longer)
-
-  squares_keep_order(length, longer)
 }
 
 pub proof fn scaling_keeps_within(vector: SpecVector, length: Int, scale: Int) {
   require scale > 0
   claim vector.times(scale).is_within(length * scale) == vector.is_within(length)
-
-  length_scales(vector, scale)
-  scaling_keeps_order(vector.length_squared(), length * length, scale)
 }
-
-proof fn products_keep_order(a: Int, most_a: Int, b: Int, most_b: Int) {
-  require 0 <= a <= most_a, 0 <= b <= most_b
-  claim a * b <= most_a * most_b
-}
-
-proof fn length_is_not_negative(vector: SpecVector) { claim vector.length_squared() >= 0 }
 
 // The Cauchy-Schwarz inequality, by Lagrange's identity.
 pub proof fn dot_is_within_lengths(a: SpecVector, a_length: Int, b: SpecVector, b_length: Int) {
@@ -354,12 +333,5 @@ pub proof fn dot_is_within_lengths(a: SpecVector, a_length: Int, b: SpecVector, 
 
   prove a.dot(b) * a.dot(b) + a.cross(b).length_squared() == a.length_squared() * b.length_squared()
 
-  length_is_not_negative(a.cross(b))
-  products_keep_order(
-    a.length_squared(),
-    a_length * a_length,
-    b.length_squared(),
-    b_length * b_length,
-  )
   squares_keep_order(a.dot(b), a_length * b_length)
 }

@@ -85,7 +85,6 @@ pub fn Scene.links<n>(self, limit: Int) -> List<Link<n>> {
   }
 
   for at, number in turns {
-    invariant tally.is_sound(self) and tally.limit == limit and is_done.size == @sites.size
     invariant every other in 0..@sites.size { is_done[other] or turns[at..].has(other) }
     invariant every link: SpecLink {
       if link.is_forward() and @reaches(link) and (is_done[link.from] or is_done[link.to]) {
@@ -148,16 +147,9 @@ fn Scene.indexed(self) -> (Tree, List<Size>) {
     Item { number, center: keys_of(inside.vector), bounds: bounds_around(inside.vector, radius) }
   })
 
-  spec given = items
   index = Tree.of(edit items)
-  prove every number in 0..@sites.size {
-    items.has(given[number]) and given[number].number == number
-  }
 
-  prove @is_indexed_by(items)
   var turns = items.map(item => item.number)
-  prove every number in 0..@sites.size { turns.has(given[number].number) }
-  prove every number in turns { number < @sites.size }
   digits = @sites.map(site => site.radius.magnitude.bit_length())
   turns.sort_by_int(number => -digits[number])
   (index, turns)
@@ -181,7 +173,7 @@ fn Scene.take_turn<n>(self, number: Size, index: Tree, is_done: [Bool], edit tal
 
   site = @sites[number]
 
-  // None of those has more than twice its radius.
+  // No site that's still waiting has more than twice this one's radius.
   counts = @cell.counts_within(@cutoff.add(site.radius.mul_int(3)), site.inside.vector)
   prove every link: SpecLink {
     if @is_due(link, number, is_done) {
@@ -193,7 +185,6 @@ fn Scene.take_turn<n>(self, number: Size, index: Tree, is_done: [Bool], edit tal
   }
 
   for k, c in counts.c {
-    invariant tally.is_sound(self) and tally.follows(old tally)
     invariant every link: SpecLink {
       if @is_due(link, number, is_done) and is_among(@steps_to_start(link).z, counts.c[..k]) {
         tally.covers(link)
@@ -260,7 +251,6 @@ fn Scene.look_around<n>(
 
   nearby = @sites_near(start.vector, own_reach, index)
   for at, other in nearby {
-    invariant tally.is_sound(self) and tally.follows(old tally)
     invariant every seen in nearby[..at] {
       seen < @sites.size
         and if @is_due(@link_from(number, start, seen), number, is_done) {

@@ -83,6 +83,7 @@ proof fn a_line_has_no_area(along: SpecVector, a: SpecVector, b: SpecVector) {
   require not along.is_zero(), along.cross(a).is_zero(), along.cross(b).is_zero()
   claim a.cross(b).is_zero()
 
+  // One of the three coordinates isn't zero.
   prove a.cross(b).times(along.x).is_zero()
   prove a.cross(b).times(along.y).is_zero()
   prove a.cross(b).times(along.z).is_zero()
@@ -107,15 +108,10 @@ pub proof fn spanned_vectors_are_few(vectors: [SpecVector], basis: [SpecVector])
   require every vector in vectors { is_spanned(vector, basis) }
   claim vectors.size <= basis.size
 
-  if basis.size == 0 and vectors.size > 0 {
-    prove is_spanned(vectors[0], basis) and vectors[0].is_zero()
-  } else if basis.size == 1 and vectors.size > 1 {
+  if basis.size == 1 and vectors.size > 1 {
     prove is_spanned(vectors[0], basis) and is_spanned(vectors[1], basis)
     a_line_has_no_area(basis[0], vectors[0], vectors[1])
   } else if basis.size == 2 and vectors.size > 2 {
-    prove is_spanned(vectors[0], basis)
-      and is_spanned(vectors[1], basis)
-      and is_spanned(vectors[2], basis)
     a_plane_has_no_volume(basis[0].cross(basis[1]), SpecBasis {
       a: vectors[0],
       b: vectors[1],

@@ -65,14 +65,8 @@ pub fn Tree.of(edit items: [Item]) -> Tree {
 
   half = items.size / 2
   put_lowest_first(edit items, half)
-  spec halved = items
   lower = Tree.of(edit items[..half])
   upper = Tree.of(edit items[half..])
-  prove is_permutation(items[..half], halved[..half])
-    and is_permutation(items[half..], halved[half..])
-  prove items == items[..half] + items[half..] and halved == halved[..half] + halved[half..]
-  prove is_permutation(items, halved)
-  proof permutation_transitive(items, halved, old items)
   Tree { bounds: lower.bounds.union(upper.bounds), contents: :fork(lower, upper) }
 }
 

@@ -83,8 +83,6 @@ proof fn walks_are_spanned<n>(
     walks_are_spanned(earlier, from, last.start(links), basis, group, grown, links)
   }
 
-  prove is_spanned(before, basis)
-
   (gap, sign) = (gap_of(links[last.link], grown), if last.is_forward { 1 } else { -1 })
   prove gap_after(legs, from, to, grown, links) == before.plus(gap.times(sign))
   span.sums_are_spanned(before, gap, sign, basis)
@@ -102,10 +100,8 @@ proof fn loops_are_few<n>(
   claim loops.routes.size <= basis.size
 
   prove every route in loops.routes { is_spanned(total_of(route.legs, links), basis) } by {
-    prove is_loop_in(group, route.legs, grown.group_of(), links)
     start = route.legs[0].start(links)
     walks_are_spanned(route.legs, start, start, basis, group, grown, links)
-    prove gap_after(route.legs, start, start, grown, links) == total_of(route.legs, links)
   }
 
   span.spanned_vectors_are_few(loops.routes.map(route => total_of(route.legs, links)), basis)

@@ -121,11 +121,6 @@ proof fn due_links_are_near(scene: Scene, link: SpecLink) {
   start = from.inside.vector.value().plus(scene.cell.edges.travel(scene.shift_to_start(link)))
   copies_are_as_far_as_links(scene, link, start)
   no_more_digits_is_at_most_twice(to.radius.value(), from.radius.value())
-  exact.longer_lengths_hold_it(
-    to.inside.vector.value().minus(start),
-    scene.cutoff.value() + from.radius.value() + to.radius.value(),
-    reach,
-  )
   cell.reaching_copies_are_near(
     scene.cell,
     reach,
@@ -138,10 +133,6 @@ proof fn due_links_are_near(scene: Scene, link: SpecLink) {
 proof fn no_more_digits_is_at_most_twice(small: Int, large: Int) {
   require small >= 0, large >= 0, big.bit_size(small) <= big.bit_size(large)
   claim small <= 2 * large
-
-  big.bit_size_upper_bound(small)
-  big.power_of_two_is_monotonic(big.bit_size(small), big.bit_size(large))
-  if large > 0 { big.bit_size_lower_bound(large) }
 }
 
 proof fn touching_sites_overlap(
