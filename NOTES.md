@@ -1,7 +1,7 @@
 # Notes
 
 ## Open questions
-None.
+- Should angles that only meet in a plane, such as 120, 120, 120 or 30, 60, 90, fail with `:bad_cell` or with `:flat`? The ticket can be read either way. They fail with `:bad_cell`, as an angle of 180 does, since no third edge with positive z has them.
 
 ## Rules that must always hold
 1. No other copy of a point is nearer than the one that I'm given.
@@ -17,6 +17,8 @@ None.
 11. When links are found, every copy within reach is linked exactly once, and no other is.
 12. Writing my points as other exact copies, or my box with equivalent edges, changes neither the groups that are found nor their directions.
 13. A group's count of directions is exact, and is 0 exactly when it's whole.
+14. A box that's made from lengths and angles has them: each length to 1e-12 of itself, and each angle's cosine to 1e-12, for lengths from 1e-100 to 1e100.
+15. It gives the same answers as a box that's made from the edges that I read back.
 
 ## Other rules
 - A box has one, two or three dimensions.
@@ -37,6 +39,11 @@ None.
 - Finding links fails with the first that applies of `:radii_mismatch`, `:not_finite`, `:negative_reach`, `:too_many` and `:too_far`. The last is only for the shift of a link that would be given.
 - The cost of `:too_many` goes by the points and the limit, however many links there would be.
 - A negative limit is `:too_many` even with no links, since none is more than that.
-- A cutoff or a radius that isn't finite has the same message as a coordinate that isn't.
+- A cutoff, a radius, a length or an angle that isn't finite has the same message as a coordinate that isn't.
 - Counting directions never makes `reassemble` fail, even where a loop that isn't reported has a total beyond an Int.
 - A link's displacement checks only its two ends: first that they exist, `from` before `to`, and then that they're finite.
+- A cell's first edge is exactly its length along x. The second lies in the xy plane with positive y, and the third has positive z.
+- A cell's edge that's at 90 degrees to every other lies exactly along its axis, with exactly its length, and the others have exactly zero on that axis. No other angle is promised to be exact.
+- Making a box from a cell fails with the first that applies of `:not_finite`, `:bad_cell` and `:flat`.
+- Whether three edges can meet goes by the angles' exact values, with no tolerance. So decimals that add up to a flat cell on paper may round to a sliver that's accepted.
+- A length outside 1e-100 to 1e100 isn't refused for that.
