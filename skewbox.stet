@@ -5,6 +5,7 @@
 
 pub module
 
+import ./src/angles as cells
 import ./src/directions
 import ./src/displacement
 import ./src/forest
@@ -30,6 +31,12 @@ pub data Assembly<n> {
   images: List<Image<n>>,  // Where each point goes.
   group_of: List<Size>,    // The number of each point's group.
   groups: List<Group<n>>,  // They're in the order of their first points.
+}
+
+// Makes a box in two dimensions from the lengths a and b, and the angle between them in degrees.
+// The first edge lies along x, and the second has positive y.
+pub fn box_from_plane_cell(lengths: [F64; 2], gamma: F64) -> PeriodicBox<2> fails Problem {
+  PeriodicBox(cells.edges_in_plane(lengths, gamma))
 }
 
 // Undoes a track's jumps across the walls. The first point stays where it is, and each later one

@@ -9,6 +9,7 @@ pub type Problem =
   | radii_mismatch
   | negative_reach
   | too_many
+  | bad_cell
 
 pub Problem is Shown {
   fn text(self) -> Text {
@@ -21,6 +22,7 @@ pub Problem is Shown {
       :radii_mismatch => "there isn't one radius for each point"
       :negative_reach => "a cutoff or a radius is negative"
       :too_many => "there are more links than the limit"
+      :bad_cell => "no cell has these lengths and angles"
     }
   }
 }
