@@ -33,6 +33,13 @@ pub data Assembly<n> {
   groups: List<Group<n>>,  // They're in the order of their first points.
 }
 
+// Makes a box from the lengths a, b and c, and the angles alpha, beta and gamma in degrees. Each
+// angle is between the other two edges, so alpha is between the second and the third. The first
+// edge lies along x, the second in the xy plane with positive y, and the third has positive z.
+pub fn box_from_cell(lengths: [F64; 3], angles: [F64; 3]) -> PeriodicBox<3> fails Problem {
+  PeriodicBox(cells.edges_in_space(lengths, angles))
+}
+
 // Makes a box in two dimensions from the lengths a and b, and the angle between them in degrees.
 // The first edge lies along x, and the second has positive y.
 pub fn box_from_plane_cell(lengths: [F64; 2], gamma: F64) -> PeriodicBox<2> fails Problem {

@@ -1,6 +1,7 @@
 // Works out a cell's edges from its lengths, and its angles in degrees.
 
-import ./floats { check_finite }
+import math { exact_sum }
+import ./floats { check_finite, places_for, to_units, units }
 import ./problem { Problem }
 
 pub fn edges_in_plane(lengths: [F64; 2], gamma: F64) -> [[F64; 2]; 2] {
@@ -10,12 +11,56 @@ pub fn edges_in_plane(lengths: [F64; 2], gamma: F64) -> [[F64; 2]; 2] {
   [[a, 0.0], [b * cosine(gamma), b * sine(gamma)]]
 }
 
+// The usual formula subtracts products of cosines, which loses every digit in a cell that's nearly
+// flat. This uses the half-angle formulas for a spherical triangle, which take sums of angles.
+pub fn edges_in_space(lengths: [F64; 3], angles: [F64; 3]) -> [[F64; 3]; 3] {
+  check_numbers(lengths, angles)
+  if not can_meet(angles) { fail Problem.bad_cell }
+
+  // The third edge is turned about the x axis, out of the xy plane. These are in proportion to the
+  // squared cosine and sine of half that turn. When it's a right angle because two of the cell's
+  // are, they have the same factors, so the turn's cosine is exactly 0 and its sine exactly 1.
+  [alpha, beta, gamma] = angles
+  toward = sine_of_half(alpha, beta, gamma) * sine_of_half(-alpha, beta, gamma)
+  away = sine_of_half(alpha, -beta, gamma) * sine_of_half(alpha, beta, -gamma)
+
+  // This is the cell's volume if its lengths were 1. It can underflow, far past the limit for flat.
+  volume = 2.0 * (toward * away).sqrt()
+  if volume == 0.0 { fail Problem.flat }
+
+  // Dividing by their own hypotenuse keeps both within 1, so the longest edge can't overflow.
+  scale = volume.hypot(toward - away)
+  (turn_cosine, turn_sine) = ((toward - away) / scale, volume / scale)
+
+  [a, b, c] = lengths
+  off_axis = c * sine(beta)
+  [
+    [a, 0.0, 0.0],
+    [b * cosine(gamma), b * sine(gamma), 0.0],
+    [c * cosine(beta), off_axis * turn_cosine, off_axis * turn_sine],
+  ]
+}
+
 fn check_numbers(lengths: [F64], angles: [F64]) {
   check_finite(lengths)
   check_finite(angles)
   if lengths.any(length => length <= 0.0) or angles.any(angle => not (0.0 < angle < 180.0)) {
     fail Problem.bad_cell
   }
+}
+
+// Whether three edges that aren't in one plane can have these angles, at their exact values.
+fn can_meet(angles: [F64; 3]) -> Bool {
+  places = places_for(angles)
+  exact = to_units(angles, places)
+  total = exact.x.add(exact.y).add(exact.z)
+  total.compare(units(360.0, places)) < 0
+    and [exact.x, exact.y, exact.z].all(angle => angle.mul_int(2).compare(total) < 0)
+}
+
+// Returns the sine of half the sum, which keeps its digits even if the sum is all but 0 or 360.
+fn sine_of_half(x: F64, y: F64, z: F64) -> F64 {
+  sine(min(exact_sum([x, y, z]), exact_sum([360.0, -x, -y, -z])) / 2.0)
 }
 
 // These two subtract in degrees, where 90 and 180 are exact, as they aren't in radians. So a right
