@@ -8,6 +8,7 @@ pub module
 import ./src/angles as cells
 import ./src/directions
 import ./src/displacement
+import ./src/floats { are_finite }
 import ./src/forest
 import ./src/groups
 import ./src/links as walks
@@ -37,12 +38,34 @@ pub data Assembly<n> {
 // angle is between the other two edges, so alpha is between the second and the third. The first
 // edge lies along x, the second in the xy plane with positive y, and the third has positive z.
 pub fn box_from_cell(lengths: [F64; 3], angles: [F64; 3]) -> PeriodicBox<3> fails Problem {
+  claim if succeeds {
+    result.is_made_from_its_edges()
+      and result.edges[0] == [lengths[0], 0.0, 0.0]
+      and result.edges[1][2] == 0.0
+  }
+
+  claim if not (are_finite(lengths) and are_finite(angles)) {
+    fails :not_finite
+  } else {
+    (fails :bad_cell) == not (cells.are_in_range(lengths, angles) and cells.make_a_corner(angles))
+  }
+
   PeriodicBox(cells.edges_in_space(lengths, angles))
 }
 
 // Makes a box in two dimensions from the lengths a and b, and the angle between them in degrees.
 // The first edge lies along x, and the second has positive y.
 pub fn box_from_plane_cell(lengths: [F64; 2], gamma: F64) -> PeriodicBox<2> fails Problem {
+  claim if succeeds {
+    result.is_made_from_its_edges() and result.edges[0] == [lengths[0], 0.0]
+  }
+
+  claim if not (are_finite(lengths) and gamma.is_finite()) {
+    fails :not_finite
+  } else {
+    (fails :bad_cell) == not cells.are_in_range(lengths, [gamma])
+  }
+
   PeriodicBox(cells.edges_in_plane(lengths, gamma))
 }
 

@@ -1,8 +1,23 @@
 // Works out a cell's edges from its lengths, and its angles in degrees.
 
 import math { exact_sum }
-import ./floats { check_finite, places_for, to_units, units }
+import ./floats { are_finite, check_finite, max_places, specks, to_units, units }
 import ./problem { Problem }
+
+// Whether every length is positive, and every angle is strictly between 0 and 180.
+pub spec fn are_in_range(lengths: [F64], angles: [F64]) -> Bool {
+  (every length in lengths { length > 0.0 }) and every angle in angles { 0.0 < angle < 180.0 }
+}
+
+// Whether each angle is less than the other two together, and all three are less than a full turn,
+// with each float at its exact value.
+pub spec fn make_a_corner(angles: [F64; 3]) -> Bool {
+  (alpha, beta, gamma) = (specks(angles[0]), specks(angles[1]), specks(angles[2]))
+  alpha < beta + gamma
+    and beta < alpha + gamma
+    and gamma < alpha + beta
+    and alpha + beta + gamma < specks(360.0)
+}
 
 pub fn edges_in_plane(lengths: [F64; 2], gamma: F64) -> [[F64; 2]; 2] {
   check_numbers(lengths, [gamma])
@@ -51,10 +66,12 @@ fn check_numbers(lengths: [F64], angles: [F64]) {
 
 // Whether three edges that aren't in one plane can have these angles, at their exact values.
 fn can_meet(angles: [F64; 3]) -> Bool {
-  places = places_for(angles)
-  exact = to_units(angles, places)
+  require angles.all(angle => angle.is_finite())
+  claim result == make_a_corner(angles)
+
+  exact = to_units(angles, max_places)
   total = exact.x.add(exact.y).add(exact.z)
-  total.compare(units(360.0, places)) < 0
+  total.compare(units(360.0, max_places)) < 0
     and [exact.x, exact.y, exact.z].all(angle => angle.mul_int(2).compare(total) < 0)
 }
 

@@ -39,6 +39,11 @@ pub fn PeriodicBox.new(edges: [[F64; n]; n]) -> PeriodicBox<n> fails Problem {
   PeriodicBox { edges, shortcut: shortcut_for(wide), lattice: wide }
 }
 
+// Whether making a box from this one's edges gives the very same box, and so the same answers.
+pub spec fn PeriodicBox.is_made_from_its_edges(self) -> Bool {
+  PeriodicBox(@edges) returns again and identical(again, self)
+}
+
 // Returns the shortest edges that repeat space as this box does, shortest first. Each one's shift
 // says how it's made from the given edges. Their handedness may differ from the box's.
 pub fn PeriodicBox.short_edges(self) -> List<Displacement<n>> fails Problem {
