@@ -26,6 +26,33 @@ fn main() {
 
 demo/main.stet is a longer tour, in three dimensions. Build it with `stet build demo/main.stet -o tmp/demo`.
 
+## A cell from lengths and angles
+Give a cell as crystal data writes it, with the lengths a, b and c, and the angles alpha, beta and gamma in degrees. Alpha is between the second and third edges, beta between the first and third, and gamma between the first and second.
+
+```stet
+import geometry/skewbox { box_from_cell, box_from_plane_cell, find_links, reassemble }
+
+fn main() {
+  graphene = box_from_cell([2.46, 2.46, 6.7], [90.0, 90.0, 120.0])
+  [a, b, c] = graphene.edges
+  Console.print("{a} {c}")  // [2.46, 0, 0] [0, 0, 6.7]
+  Console.print("{b.map(x => x.round_to(4))}")  // [-1.23, 2.1304, 0]
+
+  atoms = [[0.0, 0.0, 0.0], [0.0, 1.42, 0.0]]
+  sheet = reassemble(graphene, atoms, find_links(graphene, atoms, 1.5, 100)).groups[0]
+  Console.print("{sheet.directions} directions")  // 2 directions
+
+  rectangle = box_from_plane_cell([10.0, 20.0], 90.0)
+  Console.print("{rectangle.edges}")  // [[10, 0], [0, 20]]
+}
+```
+
+The first edge is exactly a along x. The second lies in the xy plane with positive y, and the third has positive z. From then on it's just like a box made from those edges, and may be `:flat` as one can.
+
+For lengths from 1e-100 to 1e100, each length is off by at most 1e-12 of itself, and each angle's cosine by at most 1e-12. An edge that's at 90° to every other lies exactly along its axis, with exactly its length, and the others have exactly zero on that axis. **Any other edge after the first is rounded, even at 60° or 120°,** so a cutoff of exactly its length may miss the copy at its end.
+
+Each angle has to be less than the other two together, and all three less than 360°, so three of 120° are a `:bad_cell`. There's no tolerance: as floats, 10.1 and 20.3 add up to a little more than 30.4, so those angles make a sliver that's accepted.
+
 ## From positions to what they make
 This finds the bonds in diamond's two-atom cell, and sees that they make a framework.
 
@@ -59,6 +86,9 @@ A *shift* is a whole number for each edge, and moving a point by one gives a *co
 | Call | What it gives |
 |-|-|
 | `PeriodicBox(edges)` | A box with these edge vectors. |
+| `box_from_cell([a, b, c], [alpha, beta, gamma])` | A box in three dimensions, with these lengths, and these angles in degrees. |
+| `box_from_plane_cell([a, b], gamma)` | The same in two dimensions. |
+| `box.edges` | The edge vectors, in your order. |
 | `box.short_edges()` | The shortest equivalent edges, each with the shift that makes it from yours. |
 | `box.displacement(from, to)` | The `vector` to the nearest copy of `to`, its `length()`, and that copy's `shift`. |
 | `box.image(point, shift)` | The `position` of a copy. |
@@ -71,8 +101,9 @@ A *shift* is a whole number for each edge, and moving a point by one gives a *co
 | `reassemble(box, points, links)` | Where each point goes, and the groups. Each is `:whole`, or `:endless` with a loop of links that shows why. Its `directions` are the most loops it has whose total shifts are linearly independent. |
 
 A call fails with a `Problem`:
-- `:flat` if the box has no volume, or so little that rounding could account for it. That's at most 2^-48 of the product of its edges' lengths, so being thin doesn't make a box flat. The limit is fixed, and errs both ways, since the edges alone can't tell a sliver that was meant from one that rounding made. A cube that's sheared far enough is refused, as (1, 0, 0), (2e7, 1, 0), (2e7, 0, 1) is. A flat cell that was worked out from angles, such as three of 120°, may be accepted.
+- `:flat` if the box has no volume, or so little that rounding could account for it. That's at most 2^-48 of the product of its edges' lengths, so being thin doesn't make a box flat. The limit is fixed, and errs both ways, since the edges alone can't tell a sliver that was meant from one that rounding made. A cube that's sheared far enough is refused, as (1, 0, 0), (2e7, 1, 0), (2e7, 0, 1) is. Edges that you worked out yourself from a flat cell's angles, such as three of 120°, may be accepted.
 - `:not_finite` for an infinity or a NaN.
+- `:bad_cell` if a cell's numbers are all finite, but a length isn't positive, an angle isn't strictly between 0 and 180, or no three edges can meet at those angles without lying in one plane.
 - `:too_far` if a shift doesn't fit in an Int, or a coordinate in an F64.
 - `:no_such_point(number)` if a link names a point that isn't in the list.
 - `:box_changed` if a tracker is given a box other than its own. No other call fails with it.
@@ -144,6 +175,10 @@ These hold in one, two and three dimensions, with each of your floats at its exa
 - `PeriodicBox(edges)` is refused exactly when the box is flat or isn't finite, with the reason listed above. So a box with no volume is never accepted.
 - When `short_edges` succeeds, it gives one edge for each dimension, and their shifts lead to exactly the same copies as your edges.
 
+**Cells from lengths and angles**
+- A cell with an infinity or a NaN is refused as `:not_finite`. Any other is refused as `:bad_cell` exactly when a length or an angle is out of range, one of three angles is at least the other two together, or they add up to 360° or more.
+- When the call succeeds, the box is the very one that `PeriodicBox(box.edges)` makes, so it gives the same answers. Its first edge is exactly a along x, and its second lies in the xy plane. The rest of its shape is only tested.
+
 **Displacements**
 - When the exact search answers, no other shift leads to a nearer copy, and the point as you gave it wins a tie. **The proof stops at the shortcut in floats, which gives most answers and is only tested.** The prover can't relate its arithmetic to exact values.
 - A point is refused as `:not_finite` exactly when it isn't finite, shortcut or not. The only other refusal is `:too_far`.
@@ -178,6 +213,7 @@ These hold in one, two and three dimensions, with each of your floats at its exa
 ## What's only tested
 - **The shortcut in floats.** It's compared with the exact search in slanted boxes and in crystals, down to points within a rounding error of a tie. Each of its answers there also has to be further from a tie than rounding could reach. Its limits are proved to fit the error bound in its comments, but that bound was worked out by hand. The two searches together are compared with a plain model that tries every nearby copy.
 - Every position, vector and length that's returned as floats. Positions and vectors are compared with exact whole numbers, down to a point and its own copy.
+- **That a box from a cell has your lengths and angles,** with positive y and z and exact right angles, and that a good cell is refused only as `:flat`. The edges are measured, at lengths from 1e-100 to 1e100, and down to cells that are all but flat.
 - That `short_edges` keeps the shortest first, and that no equivalent edges at all are shorter.
 - That swapping two points gives the opposite shift, and that a reported loop passes no point twice.
 - **That finding links gives `:too_many` and `:too_far` only when they apply,** and in that order. It's compared with a plain model that tries every pair at every shift, at exactly the limit and one below it.
