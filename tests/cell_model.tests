@@ -1,6 +1,5 @@
 // Measures the edges of boxes that were made from cells, with none of the package's formulas.
 
-import arrays
 import math
 import random { Rng }
 import skewbox { PeriodicBox, box_from_cell, box_from_plane_cell, find_links }
@@ -40,7 +39,7 @@ test "angles are accepted just when their cosines leave a volume" {
   for beta in 10..180 by 10 {
     for gamma in 10..180 by 10 {
       angles = [alpha, F64(beta), F64(gamma)]
-      [x, y, z] = arrays.map(angles, angle => angle.to_radians().cos())
+      [x, y, z] = angles.map(angle => angle.to_radians().cos()) else panic("there are three angles")
       if 1.0 - x * x - y * y - z * z + 2.0 * x * y * z > 1e-9 {
         check_cell([2.0, 3.0, 5.0], angles)
       } else {
