@@ -169,25 +169,28 @@ These inputs are slower:
 - **Unlinked points that agree to 15 digits in every coordinate,** once they're brought into the box around the origin. Each such pair is tested, so 10,000 of them take 4 s.
 
 ## What's proved
-These hold in one, two and three dimensions, with each of your floats at its exact value. They cover the calls that return, so they don't rule out a panic.
+These hold in one, two and three dimensions, with each of your floats at its exact value. They share three gaps:
+- **Most nearest copies come from the shortcut in floats, which is only tested.** That includes a track's steps and the links from `nearest_links`, and you can't tell which answers it gave. `find_links` and `find_links_by_radii` never use it.
+- **The proofs are about shifts.** That a `position`, a `vector` or a `length()` matches its shift is only tested.
+- They don't promise an answer. That good input gets one, and not a panic or a needless `:too_far` or `:too_many`, is only tested.
 
 **Boxes**
 - `PeriodicBox(edges)` is refused exactly when the box is flat or isn't finite, with the reason listed above. So a box with no volume is never accepted.
-- When `short_edges` succeeds, it gives one edge for each dimension, and their shifts lead to exactly the same copies as your edges.
+- When `short_edges` succeeds, it gives one edge for each dimension. Stepping by their shifts reaches exactly the same copies as stepping along your edges.
 
 **Cells from lengths and angles**
 - A cell with an infinity or a NaN is refused as `:not_finite`. Any other is refused as `:bad_cell` exactly when a length or an angle is out of range, one of three angles is at least the other two together, or they add up to 360° or more.
 - When the call succeeds, the box is the very one that `PeriodicBox(box.edges)` makes, so it gives the same answers. Its first edge is exactly a along x, and its second lies in the xy plane. The rest of its shape is only tested.
 
 **Displacements**
-- When the exact search answers, no other shift leads to a nearer copy, and the point as you gave it wins a tie. **The proof stops at the shortcut in floats, which gives most answers and is only tested.** The prover can't relate its arithmetic to exact values.
+- When the exact search answers, and not the shortcut, no other shift leads to a nearer copy, and the point as you gave it wins a tie.
 - A point is refused as `:not_finite` exactly when it isn't finite, shortcut or not. The only other refusal is `:too_far`.
 
 **Tracks and links,** when the call succeeds
-- `unwrap` gives an image for each point, in order, and the first has no shift. Each later shift is the one before plus the one that `displacement` gives, so a step is a shortest one whenever that is. A tracker takes the same steps.
+- `unwrap` gives an image for each point, in order, and the first has no shift. Each later shift is the one before plus the shift that `displacement` gives for that step. A tracker takes the same steps.
 - `nearest_links` gives a link for each pair, in order, with the shift that `displacement` gives.
 - Each image from `unwrap`, a tracker or `reassemble` is what `box.image` gives for that point and shift.
-- Whatever boxes a tracker is given, the images that it returns are all copies in boxes with equal edges. Each step between them is a shortest one in the first of those boxes, unless the shortcut gave it, which is only tested.
+- Whatever boxes a tracker is given, all of its shifts count the edges of the box in which it first accepted a point. Each step that the exact search gives is a shortest one in that box.
 
 **Found links,** when the call succeeds
 - Every copy that's within the cutoff, or the sum of the radii, is linked, and no other is. Each link runs in the direction given above, and there are no more than the limit.
@@ -195,26 +198,27 @@ These hold in one, two and three dimensions, with each of your floats at its exa
 **Groups,** when `reassemble` succeeds
 - Two points share a group exactly when links lead from one to the other.
 - A group is called endless exactly when some loop of its links has a nonzero total shift. The loop that's reported is such a loop, with its true total.
-- A group has as many loops with linearly independent total shifts as its `directions`, and no more. That's 0 exactly when it's whole.
-- In a whole group, the shifts of each link's ends differ by exactly the link's. Even an endless group is one piece, in which such links lead from its first point to every other.
+- A group's `directions` is the most loops it has whose total shifts are linearly independent. That's 0 exactly when it's whole.
+- No link of a whole group is left split across a wall: the shift of `to` is the shift of `from` plus the link's.
+- Even an endless group is one piece: links that aren't split lead from its first point to every other.
 - Each group's `members` are exactly its points, in order, and the first has no shift. Groups are in the order of their first points.
 
 **Refusals**
-- `reassemble` and `nearest_links` never accept a link to a point that's missing. `reassemble` then fails with a missing point's number, and any number that `nearest_links` reports is one too.
+- `reassemble` and `nearest_links` refuse a link to a point that isn't in the list, and name a missing point. `nearest_links` may fail for another reason first.
 - `link_displacement` fails with a missing end's number exactly when an end is missing. When it succeeds, it gives the link's shift.
 - Finding links fails with `:radii_mismatch`, `:not_finite` and `:negative_reach` exactly as listed above. Its only other refusals are `:too_many` and `:too_far`.
 - A tracker fails with `:box_changed` exactly when the box's edges differ from those in which it first accepted a point, whatever the point. `unwrap` never does.
 - A tracker stays as it was when it refuses a box or a point.
 
-**Inside, on whole numbers of any size**
-- The short edges are in order of length, and none gets shorter by adding or subtracting those before it.
-- The shortening and the exact search both end.
+**Inside the package**
+- The short edges that it works with are in order of length, and none gets shorter by adding or subtracting those before it.
+- Shortening the edges always ends, and so does the exact search for a nearest copy.
 
 ## What's only tested
 - **The shortcut in floats.** It's compared with the exact search in slanted boxes and in crystals, down to points within a rounding error of a tie. Each of its answers there also has to be further from a tie than rounding could reach. Its limits are proved to fit the error bound in its comments, but that bound was worked out by hand. The two searches together are compared with a plain model that tries every nearby copy.
 - Every position, vector and length that's returned as floats. Positions and vectors are compared with exact whole numbers, down to a point and its own copy.
 - **That a box from a cell has your lengths and angles,** with positive y and z and exact right angles, and that a good cell is refused only as `:flat`. The edges are measured, at lengths from 1e-100 to 1e100, and down to cells that are all but flat.
-- That `short_edges` keeps the shortest first, and that no equivalent edges at all are shorter.
+- That `short_edges` returns its edges shortest first, and that no equivalent edges at all are shorter.
 - That swapping two points gives the opposite shift, and that a reported loop passes no point twice.
 - **That finding links gives `:too_many` and `:too_far` only when they apply,** and in that order. It's compared with a plain model that tries every pair at every shift, at exactly the limit and one below it.
 - That other copies of the points, or equivalent edges, make the same groups with the same directions. That follows from what's proved, but isn't proved itself.
