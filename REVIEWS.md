@@ -21,3 +21,22 @@ README.md names each of these gaps, but each could still hurt a user.
 5. **Should a track warn of a step that may be too long?** In a line of 10, the true path 0, 6, 12, given as 0, 6, 2, unwraps to 0, -4, -8 without a word. The positions alone can't tell the two apart.
 
 The limit for flat boxes and the rule for ties behave as README.md says, and the owner has already settled both.
+
+## 2027-01-08, second review, at 91d6c44
+**No bug found.**
+
+### What I tried
+The first review checked single calls against models. I looked at whole jobs, and at the program that imports the package.
+- **Real crystals:** graphite, selenium, MoS2, silicon, iron, magnesium and iodine, each in 64 supercells, with atoms shuffled and moved up to 999 boxes. All had their known bonds, groups and directions, by cutoff and by radii. Feeding the reassembled positions back in gave the same groups, and moved no molecule.
+- **The shortcut in floats:** 1.8 million displacements in crystal cells, nearly all at or near ties, against the same problems scaled by 2^400, which only the exact search takes. No shift differed, and every vector kept its ten digits.
+- **Large graphs:** a million points as a ring, a star, endless pairs, lone points and points linked to themselves, and a million links between two points. Each was reassembled in under a second.
+- **Other sizes:** a million points in a line and in a plane, lengths near 1e-10 and 1e24, an open axis as long as the largest float, cutoffs of 0 and 5e-324, and radii from a power law. No search for links took over 11 s. In needles and plates up to 1e308 long, a displacement averaged at most 20 µs.
+- **Trackers:** 50 million steps with no drift, a copy that went its own way, and a restart from the last position, since a tracker can't be saved as Json or Bytes.
+- **Importers:** `stet release` and `stet prove deps` pass in a program that adds the package. Sixteen tasks that shared a box agreed. JavaScript and Wasm builds printed what the native one did, for the crystals and 2,700 of those displacements. A caller can't change a box's edges.
+
+### For the owner to decide
+None of these breaks a stated rule, but each could hurt a user.
+1. **Should README's way for a changing box say that the points have to be wrapped?** Its path depends on which copies you wrote, though README says elsewhere that points needn't be inside the box. In lines of 10, 10.5 and 10, its points 8, 1, 4 make steps of 3.5 and 3. Their copies 108, 116.5, 114 make steps of -2 and -2.5, without a word.
+2. **Should a group say how many separate nets it stands for?** Cuprite is two frameworks that pass through each other and never touch. In a cube of 4, take (0, 0, 0), (2, 2, 2), (1, 1, 1), (3, 3, 1), (3, 1, 3) and (1, 3, 3), at cutoff 2. That's one group, its 2 × 2 × 2 supercell is two, and its 3 × 3 × 3 is one again. So counting groups doesn't count frameworks, and README doesn't warn of it.
+3. **Should README warn against using a `length()` as a cutoff?** It's rounded, and the cutoff is exact. In README's diamond, the bond's `length()` is 1.7320508075688772, and that cutoff finds none of the 4 bonds. Of 10,000 random pairs, 5,009 weren't linked at their own `length()`.
+4. **Should one large radius in a needle of a box be quick?** Two of README's slow inputs multiply there. In a box of 1 × 1 × 1,000, put a point of radius 100 at the origin, and 10,000 of radius 0 at (i / 10,000, 0.5, 100). The 62,814 links took 63 s, and `:too_many` at limit 10,000 took 20 s. With the small points at z = 101, those took 0.3 s and 0.05 s. I had to contrive this input.
