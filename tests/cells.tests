@@ -101,6 +101,21 @@ test "angles that only meet in a plane are refused, and the next float inside ma
   expect box_from_cell([1.0; 3], angles) succeeds
 }
 
+test "a cell that's flat as it's written is refused, in any order of its angles" {
+  var angles = each([119.8, 120.1, 120.1], [10.1, 20.3, 30.4], [111.3, 122.1, 126.6], [120.0; 3])
+  angles.swap(0, each(0..3))
+  angles.swap(1, each(1..3))
+  expect box_from_cell([10.0; 3], angles) fails :bad_cell
+}
+
+test "angles have to clear flat by more than 2^-43 of a degree" {
+  expect box_from_cell([10.0; 3], [120.0, 120.0, 119.99999999999989]) fails :bad_cell
+  expect box_from_cell([10.0; 3], [120.0, 120.0, 119.99999999999987]) succeeds
+  expect box_from_cell([10.0; 3], [90.0, 90.0, 1e-13]) fails :bad_cell
+  expect box_from_cell([10.0; 3], [90.0, 90.0, 1.5e-13]) fails :flat
+  expect box_from_cell([10.0; 3], [90.0, 90.0, 3e-13]) succeeds
+}
+
 test "angles count at their exact values, and not as their decimals or a rounded sum" {
   expect box_from_cell([1.0; 3], [10.1, 20.2, 30.3]) fails :bad_cell
   expect box_from_cell([1.0; 3], [10.1, 20.3, 30.4]) succeeds
