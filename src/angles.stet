@@ -1,7 +1,7 @@
 // Works out a cell's edges from its lengths, and its angles in degrees.
 
 import math { exact_sum }
-import ./floats { are_finite, check_finite, max_places, specks, to_units, units }
+import ./floats { are_finite, check_finite, max_places, specks, to_units, unit, units }
 import ./problem { Problem }
 
 // Whether every length is positive, and every angle is strictly between 0 and 180.
@@ -10,13 +10,14 @@ pub spec fn are_in_range(lengths: [F64], angles: [F64]) -> Bool {
 }
 
 // Whether each angle is less than the other two together, and all three are less than a full turn,
-// with each float at its exact value.
+// by more than 2^-43 of a degree, with each float at its exact value.
 pub spec fn make_a_corner(angles: [F64; 3]) -> Bool {
   (alpha, beta, gamma) = (specks(angles[0]), specks(angles[1]), specks(angles[2]))
-  alpha < beta + gamma
-    and beta < alpha + gamma
-    and gamma < alpha + beta
-    and alpha + beta + gamma < specks(360.0)
+  margin = unit(43)
+  alpha + margin < beta + gamma
+    and beta + margin < alpha + gamma
+    and gamma + margin < alpha + beta
+    and alpha + beta + gamma + margin < specks(360.0)
 }
 
 pub fn edges_in_plane(lengths: [F64; 2], gamma: F64) -> [[F64; 2]; 2] {

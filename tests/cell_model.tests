@@ -49,6 +49,17 @@ test "angles are accepted just when their cosines leave a volume" {
   }
 }
 
+test "any cell that's flat in decimals is refused, however many places they have" (seed: u64) {
+  var rng = random.new(seed)
+  places = each(1, 2, 3, 6, 12, 16)
+  straight = 180 * Int(10).pow(places)
+  (first, second) = (rng.between(1, straight - 1), rng.between(1, straight - 1))
+  third = each((first - second).abs(), min(first + second, 2 * straight - first - second))
+  var angles = [first, second, third].map(digits => F64.from_decimal(digits, -places))
+  rng.shuffle(edit angles)
+  expect box_from_cell([10.0; 3], [angles[0], angles[1], angles[2]]) fails :bad_cell
+}
+
 test "a cell has its lengths and angles, even when it's nearly flat" (seed: u64) {
   var rng = random.new(seed)
 
