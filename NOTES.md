@@ -1,7 +1,7 @@
 # Notes
 
 ## Open questions
-- Should angles that only meet in a plane, such as 120, 120, 120 or 30, 60, 90, fail with `:bad_cell` or with `:flat`? The ticket can be read either way. They fail with `:bad_cell`, as an angle of 180 does, since no third edge with positive z has them.
+None.
 
 ## Rules that must always hold
 1. No other copy of a point is nearer than the one that I'm given.
@@ -19,6 +19,7 @@
 13. A group's count of directions is exact, and is 0 exactly when it's whole.
 14. A box that's made from lengths and angles has them: each length to 1e-12 of itself, and each angle's cosine to 1e-12, for lengths from 1e-100 to 1e100.
 15. It gives the same answers as a box that's made from the edges that I read back.
+16. A cell that's flat as I wrote it in decimals is refused.
 
 ## Other rules
 - A box has one, two or three dimensions.
@@ -45,5 +46,5 @@
 - A cell's first edge is exactly its length along x. The second lies in the xy plane with positive y, and the third has positive z.
 - A cell's edge that's at 90 degrees to every other lies exactly along its axis, with exactly its length, and the others have exactly zero on that axis. No other angle is promised to be exact.
 - Making a box from a cell fails with the first that applies of `:not_finite`, `:bad_cell` and `:flat`.
-- Whether three edges can meet goes by the angles' exact values, with no tolerance. So decimals that add up to a flat cell on paper may round to a sliver that's accepted.
+- The margin of 2^-43 of a degree is only for three angles. A plane's angle that's nearer than that to 0 or 180 is `:flat`, and not a `:bad_cell`.
 - A length outside 1e-100 to 1e100 isn't refused for that.

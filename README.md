@@ -51,7 +51,7 @@ The first edge is exactly a along x. The second lies in the xy plane with positi
 
 For lengths from 1e-100 to 1e100, each length is off by at most 1e-12 of itself, and each angle's cosine by at most 1e-12. An edge that's at 90° to every other lies exactly along its axis, with exactly its length, and the others have exactly zero on that axis. **Any other edge after the first is rounded, even at 60° or 120°,** so a cutoff of exactly its length may miss the copy at its end.
 
-Each angle has to be less than the other two together, and all three less than 360°, so three of 120° are a `:bad_cell`. There's no tolerance: as floats, 10.1 and 20.3 add up to a little more than 30.4, so those angles make a sliver that's accepted.
+Three angles have to clear flat by more than 2^-43 of a degree, which is about 1.1e-13, at their exact values. Each has to be less than the other two together by more than that, and their sum less than 360° by more than that. Rounding decimals to floats can't make up that much, so a cell that's flat as you wrote it is a `:bad_cell`, as 120, 120, 120 and 10.1, 20.3, 30.4 are.
 
 ## From positions to what they make
 This finds the bonds in diamond's two-atom cell, and sees that they make a framework.
@@ -103,7 +103,7 @@ A *shift* is a whole number for each edge, and moving a point by one gives a *co
 A call fails with a `Problem`:
 - `:flat` if the box has no volume, or so little that rounding could account for it. That's at most 2^-48 of the product of its edges' lengths, so being thin doesn't make a box flat. The limit is fixed, and errs both ways, since the edges alone can't tell a sliver that was meant from one that rounding made. A cube that's sheared far enough is refused, as (1, 0, 0), (2e7, 1, 0), (2e7, 0, 1) is. Edges that you worked out yourself from a flat cell's angles, such as three of 120°, may be accepted.
 - `:not_finite` for an infinity or a NaN.
-- `:bad_cell` if a cell's numbers are all finite, but a length isn't positive, an angle isn't strictly between 0 and 180, or no three edges can meet at those angles without lying in one plane.
+- `:bad_cell` if a cell's numbers are all finite, but a length isn't positive, an angle isn't strictly between 0 and 180, or three angles don't clear flat by more than 2^-43 of a degree.
 - `:too_far` if a shift doesn't fit in an Int, or a coordinate in an F64.
 - `:no_such_point(number)` if a link names a point that isn't in the list.
 - `:box_changed` if a tracker is given a box other than its own. No other call fails with it.
@@ -179,7 +179,7 @@ These hold in one, two and three dimensions, with each of your floats at its exa
 - When `short_edges` succeeds, it gives one edge for each dimension. Stepping by their shifts reaches exactly the same copies as stepping along your edges.
 
 **Cells from lengths and angles**
-- A cell with an infinity or a NaN is refused as `:not_finite`. Any other is refused as `:bad_cell` exactly when a length or an angle is out of range, one of three angles is at least the other two together, or they add up to 360° or more.
+- A cell with an infinity or a NaN is refused as `:not_finite`. Any other is refused as `:bad_cell` exactly when a length or an angle is out of range, or three angles don't clear flat by more than 2^-43 of a degree.
 - When the call succeeds, the box is the very one that `PeriodicBox(box.edges)` makes, so it gives the same answers. Its first edge is exactly a along x, and its second lies in the xy plane. The rest of its shape is only tested.
 
 **Displacements**
@@ -218,6 +218,7 @@ These hold in one, two and three dimensions, with each of your floats at its exa
 - **The shortcut in floats.** It's compared with the exact search in slanted boxes and in crystals, down to points within a rounding error of a tie. Each of its answers there also has to be further from a tie than rounding could reach. Its limits are proved to fit the error bound in its comments, but that bound was worked out by hand. The two searches together are compared with a plain model that tries every nearby copy.
 - Every position, vector and length that's returned as floats. Positions and vectors are compared with exact whole numbers, down to a point and its own copy.
 - **That a box from a cell has your lengths and angles,** with positive y and z and exact right angles, and that a good cell is refused only as `:flat`. The edges are measured, at lengths from 1e-100 to 1e100, and down to cells that are all but flat.
+- That the margin of 2^-43 is enough to refuse every cell that's flat in decimals.
 - That `short_edges` returns its edges shortest first, and that no equivalent edges at all are shorter.
 - That swapping two points gives the opposite shift, and that a reported loop passes no point twice.
 - **That finding links gives `:too_many` and `:too_far` only when they apply,** and in that order. It's compared with a plain model that tries every pair at every shift, at exactly the limit and one below it.

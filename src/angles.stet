@@ -1,8 +1,13 @@
 // Works out a cell's edges from its lengths, and its angles in degrees.
 
+import big { Integer }
 import math { exact_sum }
 import ./floats { are_finite, check_finite, max_places, specks, to_units, unit, units }
 import ./problem { Problem }
+
+// Angles have to clear flat by more than 2^-margin_places of a degree. Rounding a decimal under 180
+// to a float moves it by at most 2^-46, so three of them can't take a flat cell that far.
+const margin_places = 43
 
 // Whether every length is positive, and every angle is strictly between 0 and 180.
 pub spec fn are_in_range(lengths: [F64], angles: [F64]) -> Bool {
@@ -40,9 +45,8 @@ pub fn edges_in_space(lengths: [F64; 3], angles: [F64; 3]) -> [[F64; 3]; 3] {
   toward = sine_of_half(alpha, beta, gamma) * sine_of_half(-alpha, beta, gamma)
   away = sine_of_half(alpha, -beta, gamma) * sine_of_half(alpha, beta, -gamma)
 
-  // This is the cell's volume if its lengths were 1. It can underflow, far past the limit for flat.
+  // This is the cell's volume if its lengths were 1.
   volume = 2.0 * (toward * away).sqrt()
-  if volume == 0.0 { fail Problem.flat }
 
   // Dividing by their own hypotenuse keeps both within 1, so the longest edge can't overflow.
   scale = volume.hypot(toward - away)
@@ -65,15 +69,16 @@ fn check_numbers(lengths: [F64], angles: [F64]) {
   }
 }
 
-// Whether three edges that aren't in one plane can have these angles, at their exact values.
+// Whether three edges can have these angles, at their exact values, and clear flat by the margin.
 fn can_meet(angles: [F64; 3]) -> Bool {
   require angles.all(angle => angle.is_finite())
   claim result == make_a_corner(angles)
 
   exact = to_units(angles, max_places)
   total = exact.x.add(exact.y).add(exact.z)
-  total.compare(units(360.0, max_places)) < 0
-    and [exact.x, exact.y, exact.z].all(angle => angle.mul_int(2).compare(total) < 0)
+  margin = Integer.from_int(1).shl(max_places - margin_places)
+  total.add(margin).compare(units(360.0, max_places)) < 0
+    and [exact.x, exact.y, exact.z].all(angle => angle.mul_int(2).add(margin).compare(total) < 0)
 }
 
 // Returns the sine of half the sum, which keeps its digits even if the sum is all but 0 or 360.

@@ -91,10 +91,13 @@ test "a cell's number that isn't finite is refused before any other" {
   expect box_from_cell([3.0, -4.0, bad], [90.0, 90.0, 270.0]) fails :not_finite
 }
 
-test "angles that only meet in a plane are refused, and the next float inside makes a cell" {
+test "angles are refused from flat to exactly the margin, and the next float makes a cell" {
   (flat, inward) = each(([120.0; 3], 0.0), ([90.0, 30.0, 60.0], 0.0), ([30.0, 60.0, 90.0], 180.0))
   first = each(0..3)
   var angles = [flat[(3 - first) % 3], flat[(4 - first) % 3], flat[(5 - first) % 3]]
+  expect box_from_cell([1.0; 3], angles) fails :bad_cell
+
+  angles[first] += F64(1.0).ldexp(-43).copysign(inward - angles[first])
   expect box_from_cell([1.0; 3], angles) fails :bad_cell
 
   angles[first] = angles[first].nextafter(inward)
@@ -116,13 +119,20 @@ test "angles have to clear flat by more than 2^-43 of a degree" {
   expect box_from_cell([10.0; 3], [90.0, 90.0, 3e-13]) succeeds
 }
 
-test "angles count at their exact values, and not as their decimals or a rounded sum" {
+test "angles count at their exact values, and not as a rounded sum" {
   expect box_from_cell([1.0; 3], [10.1, 20.2, 30.3]) fails :bad_cell
-  expect box_from_cell([1.0; 3], [10.1, 20.3, 30.4]) succeeds
+
+  margin = F64(1.0).ldexp(-43)
+  expect box_from_cell([1.0; 3], [89.0, 90.0, 1.0 + margin]) fails :bad_cell
+  expect box_from_cell([1.0; 3], [89.0, 90.0, (1.0 + margin).nextafter(2.0)]) succeeds
 }
 
-test "a cell that exists but has next to no volume is flat" {
-  tiny = each(1e-13, 1e-100, 1e-200, 5e-324)
+test "a cell that exists but has next to no volume is flat, unless it's within the margin" {
+  tiny = each(1.5e-13, 1e-13, 1e-100, 1e-200, 5e-324)
   angles = each([tiny; 3], [90.0, 90.0, tiny], [50.0, tiny, 50.0], [tiny, 130.0, 130.0])
-  expect box_from_cell([1.0; 3], angles) fails :flat
+  if tiny > 1e-13 {
+    expect box_from_cell([1.0; 3], angles) fails :flat
+  } else {
+    expect box_from_cell([1.0; 3], angles) fails :bad_cell
+  }
 }
