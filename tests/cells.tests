@@ -6,6 +6,13 @@ fn is_near(found: [F64], expected: [F64]) -> Bool {
   found.size == expected.size and every axis, x in found { (x - expected[axis]).abs() <= 1e-11 }
 }
 
+// The shifts of a lone point's links to itself, and the directions in which they go on forever.
+fn own_links<n>(box: PeriodicBox<n>, cutoff: F64) -> (List<[Int; n]>, Int) {
+  points = [[0.0; n]]
+  links = find_links(box, points, cutoff, 100)
+  (links.map(link => link.shift), reassemble(box, points, links).groups[0].directions)
+}
+
 test "a cell in a plane has shifts that count its edges in order" {
   box = box_from_plane_cell([10.0, 20.0], 30.0)
   expect box.edges[0] == [10.0, 0.0] and is_near(box.edges[1], [17.320508075688775, 10.0])
@@ -45,6 +52,24 @@ test "right angles give exact edges, so a point in a cube makes a framework" {
   expect links.map(link => (link.from, link.to, link.shift))
     == [(0, 0, [0, 0, 1]), (0, 0, [0, 1, 0]), (0, 0, [1, 0, 0])]
   expect reassemble(box, points, links).groups.map(group => group.directions) == [3]
+}
+
+test "a cutoff of exactly its length finds every neighbor in a face-centered cubic crystal" {
+  box = box_from_cell([3.0; 3], [60.0; 3])
+  expect own_links(box, 3.0)
+    == ([[0, 0, 1], [0, 1, -1], [0, 1, 0], [1, -1, 0], [1, 0, -1], [1, 0, 0]], 3)
+  expect own_links(box, 2.9999999) == ([], 0)
+}
+
+test "it reaches along each edge of a rhombohedral cell" {
+  expect own_links(box_from_cell([3.0; 3], [75.0; 3]), 3.0)
+    == ([[0, 0, 1], [0, 1, 0], [1, 0, 0]], 3)
+}
+
+test "it finds every neighbor in a hexagonal cell, in space or in a plane" {
+  box = box_from_cell([2.46, 2.46, 6.7], [90.0, 90.0, 120.0])
+  expect own_links(box, 2.46) == ([[0, 1, 0], [1, 0, 0], [1, 1, 0]], 2)
+  expect own_links(box_from_plane_cell([2.46, 2.46], 120.0), 2.46) == ([[0, 1], [1, 0], [1, 1]], 2)
 }
 
 test "graphene's cell makes a sheet" {
