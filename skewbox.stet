@@ -8,7 +8,7 @@ pub module
 import ./src/angles as cells
 import ./src/directions
 import ./src/displacement
-import ./src/floats { are_finite }
+import ./src/floats { are_finite, is_no_longer }
 import ./src/forest
 import ./src/groups
 import ./src/links as walks
@@ -44,6 +44,10 @@ pub fn box_from_cell(lengths: [F64; 3], angles: [F64; 3]) -> PeriodicBox<3> fail
       and result.edges[1][2] == 0.0
   }
 
+  claim if succeeds {
+    every at, edge in result.edges { is_no_longer(edge, lengths[at]) }
+  }
+
   claim if not (are_finite(lengths) and are_finite(angles)) {
     fails :not_finite
   } else {
@@ -58,6 +62,10 @@ pub fn box_from_cell(lengths: [F64; 3], angles: [F64; 3]) -> PeriodicBox<3> fail
 pub fn box_from_plane_cell(lengths: [F64; 2], gamma: F64) -> PeriodicBox<2> fails Problem {
   claim if succeeds {
     result.is_made_from_its_edges() and result.edges[0] == [lengths[0], 0.0]
+  }
+
+  claim if succeeds {
+    every at, edge in result.edges { is_no_longer(edge, lengths[at]) }
   }
 
   claim if not (are_finite(lengths) and gamma.is_finite()) {

@@ -30,6 +30,11 @@ pub spec fn offset_between(from: [F64], to: [F64]) -> SpecVector {
   vector_of(to).plus(vector_of(from).times(-1))
 }
 
+// Whether a vector's exact length is at most this.
+pub spec fn is_no_longer(vector: [F64], length: F64) -> Bool {
+  vector_of(vector).is_within(specks(length))
+}
+
 // The exact value of a box's edges, with a zero vector for each edge that it lacks.
 pub spec fn basis_of<n>(edges: [[F64; n]; n]) -> SpecBasis {
   SpecBasis { a: edge_at(edges, 0), b: edge_at(edges, 1), c: edge_at(edges, 2) }

@@ -1,5 +1,6 @@
 // Measures the edges of boxes that were made from cells, with none of the package's formulas.
 
+import big { Integer }
 import math
 import random { Rng }
 import skewbox { PeriodicBox, box_from_cell, box_from_plane_cell, find_links }
@@ -16,10 +17,50 @@ fn have_angle<n>(first: [F64; n], second: [F64; n], degrees: F64) -> Bool {
   (dot / length_of(first) / length_of(second) - degrees.to_radians().cos()).abs() <= 1e-14
 }
 
+// A float's exact value, in units that are small enough for any.
+fn exact(x: F64) -> Integer {
+  (fraction, exponent) = x.frexp()
+  digits = Integer.from_float(fraction.ldexp(53)) else panic("it's finite")
+  digits.shl(exponent + 1_074)
+}
+
+// Twice the amount by which two edges' dot product falls short of what it is on paper.
+fn shortfall<n>(edges: [[F64; n]; n], lengths: [F64; n], i: Int, j: Int, degrees: F64) -> Integer {
+  twice_cosine = [(0.0, 2), (60.0, 1), (90.0, 0), (120.0, -1)].first_where(row => row.0 == degrees)
+    else panic("no other cosine is exact")
+
+  var rest = exact(lengths[i]).mul(exact(lengths[j])).mul_int(twice_cosine.1)
+  for axis in 0..n {
+    rest = rest.sub(exact(edges[i][axis]).mul(exact(edges[j][axis])).mul_int(2))
+  }
+
+  rest
+}
+
+fn has_no_long_edge<n>(edges: [[F64; n]; n], lengths: [F64; n]) -> Bool {
+  every at in 0..n { not shortfall(edges, lengths, at, at, 0.0).negative }
+}
+
+// Whether no shift at all leads further than it does on paper. That's when the matrix of shortfalls
+// is positive semidefinite, which is when none of its principal minors is negative.
+fn has_no_far_copy<n>(edges: [[F64; n]; n], lengths: [F64; n], angles: [F64; 3]) -> Bool {
+  [aa, bb, cc, bc, ac, ab] = [(0, 0), (1, 1), (2, 2), (1, 2), (0, 2), (0, 1)].map(((i, j)) => {
+    if j >= n { return Integer.from_int(0) }
+    shortfall(edges, lengths, i, j, if i == j { 0.0 } else { angles[3 - i - j] })
+  }) else panic("there are six pairs")
+
+  pairs = [bb.mul(cc).sub(bc.mul(bc)), aa.mul(cc).sub(ac.mul(ac)), aa.mul(bb).sub(ab.mul(ab))]
+  whole =
+    aa.mul(pairs[0]).sub(ab.mul(ab.mul(cc).sub(bc.mul(ac)))).add(ac.mul(ab.mul(bc).sub(bb.mul(ac))))
+
+  [aa, bb, cc, pairs[0], pairs[1], pairs[2], whole].all(minor => not minor.negative)
+}
+
 fn check_cell(lengths: [F64; 3], angles: [F64; 3]) {
   [a, b, c] = box_from_cell(lengths, angles).edges
   expect a == [lengths[0], 0.0, 0.0] and b[1] > 0.0 and b[2] == 0.0 and c[2] > 0.0
   expect has_length(b, lengths[1]) and has_length(c, lengths[2])
+  expect has_no_long_edge([a, b, c], lengths)
   expect have_angle(b, c, angles[0]) and have_angle(a, c, angles[1]) and have_angle(a, b, angles[2])
 }
 
@@ -81,6 +122,30 @@ test "so does a cell in a plane" (seed: u64) {
   [a, b] = box_from_plane_cell(lengths, gamma).edges
   expect a == [lengths[0], 0.0] and b[1] > 0.0
   expect has_length(b, lengths[1]) and have_angle(a, b, gamma)
+  expect has_no_long_edge([a, b], lengths)
+}
+
+test "where every angle is 60, 90 or 120, no copy is further than it is on paper" (seed: u64) {
+  var rng = random.new(seed)
+  for alpha in [60.0, 90.0, 120.0] {
+    for beta in [60.0, 90.0, 120.0] {
+      for gamma in [60.0, 90.0, 120.0] {
+        angles = [alpha, beta, gamma]
+        if alpha + beta + gamma == 360.0 or angles.sorted() == [60.0, 60.0, 120.0] { continue }
+        lengths = [any_length(edit rng), any_length(edit rng), any_length(edit rng)]
+        check_cell(lengths, angles)
+        expect has_no_far_copy(box_from_cell(lengths, angles).edges, lengths, angles)
+      }
+    }
+  }
+}
+
+test "nor is one in a plane" (seed: u64) {
+  var rng = random.new(seed)
+  (lengths, gamma) = ([any_length(edit rng), any_length(edit rng)], each(60.0, 90.0, 120.0))
+  [a, b] = box_from_plane_cell(lengths, gamma).edges
+  expect has_length(b, lengths[1]) and have_angle(a, b, gamma)
+  expect has_no_far_copy([a, b], lengths, [90.0, 90.0, gamma])
 }
 
 test "an edge at right angles to the others is alone on its axis, with its exact length" (

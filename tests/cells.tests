@@ -43,6 +43,18 @@ test "a plane's angle can be so near 0 or 180 that it's flat" {
   expect box_from_plane_cell([1.0, 1.0], each(5e-324, 1e-13, 180.0 - 1e-13)) fails :flat
 }
 
+test "the last angle that's flat in a plane is the one whose sine is 2^-48" {
+  (lengths, last) = ([1.0, each(0.5, 1.0, 1.5, 3.0)], 2.0355549961366507e-13)
+  expect box_from_plane_cell(lengths, last) fails :flat
+  expect box_from_plane_cell(lengths, last.nextafter(1.0)) succeeds
+}
+
+test "a length that's too small to round well isn't refused for that" {
+  (tiny, gamma) = (each(5e-324, 1e-323, 1.5e-323, 1e-310), each(45.0, 60.0, 120.0))
+  expect box_from_plane_cell([tiny; 2], gamma) succeeds
+  expect box_from_cell([tiny; 3], [60.0, 60.0, gamma / 2.0 + 30.0]) succeeds
+}
+
 test "right angles give exact edges, so a point in a cube makes a framework" {
   expect "{box_from_cell([3.0, 4.0, 5.0], right_angles).edges}"
     == "[[3, 0, 0], [0, 4, 0], [0, 0, 5]]"
