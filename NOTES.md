@@ -20,6 +20,8 @@ None.
 14. A box that's made from lengths and angles has them: each length to 1e-12 of itself, and each angle's cosine to 1e-12, for lengths from 1e-100 to 1e100.
 15. It gives the same answers as a box that's made from the edges that I read back.
 16. A cell that's flat as I wrote it in decimals is refused.
+17. A cutoff of exactly a length that I gave reaches along that edge.
+18. Where every angle is 60, 90 or 120, no copy of a point is further from that point than it is on paper, for lengths from 1e-100 to 1e100.
 
 ## Other rules
 - A box has one, two or three dimensions.
@@ -47,4 +49,5 @@ None.
 - A cell's edge that's at 90 degrees to every other lies exactly along its axis, with exactly its length, and the others have exactly zero on that axis. No other angle is promised to be exact.
 - Making a box from a cell fails with the first that applies of `:not_finite`, `:bad_cell` and `:flat`.
 - The margin of 2^-43 of a degree is only for three angles. A plane's angle that's nearer than that to 0 or 180 is `:flat`, and not a `:bad_cell`.
-- A length outside 1e-100 to 1e100 isn't refused for that.
+- A length outside 1e-100 to 1e100 isn't refused for that, and its edge is still no longer than it.
+- A plane's cell is `:flat` if it would be with its second edge rounded to nearest, though the shortened edge might just clear the limit.

@@ -49,7 +49,9 @@ fn main() {
 
 The first edge is exactly a along x. The second lies in the xy plane with positive y, and the third has positive z. From then on it's just like a box made from those edges, and may be `:flat` as one can.
 
-For lengths from 1e-100 to 1e100, each length is off by at most 1e-12 of itself, and each angle's cosine by at most 1e-12. An edge that's at 90° to every other lies exactly along its axis, with exactly its length, and the others have exactly zero on that axis. **Any other edge after the first is rounded, even at 60° or 120°,** so a cutoff of exactly its length may miss the copy at its end.
+For lengths from 1e-100 to 1e100, each length is off by at most 1e-12 of itself, and each angle's cosine by at most 1e-12. An edge that's at 90° to every other lies exactly along its axis, with exactly its length, and the others have exactly zero on that axis.
+
+Any other edge is rounded, but never to more than its length, so a cutoff of exactly that length reaches along it. Where every angle is 60°, 90° or 120°, and the lengths are from 1e-100 to 1e100, no copy of a point is further from that point than it is on paper. So lengths of 3 and angles of 60° give a point all 12 of its neighbors at a cutoff of 3. **Any other distance may be rounded either way,** such as that between two different points, and a cutoff has no tolerance.
 
 Three angles have to clear flat by more than 2^-43 of a degree, which is about 1.1e-13, at their exact values. Each has to be less than the other two together by more than that, and their sum less than 360° by more than that. Rounding decimals to floats can't make up that much, so a cell that's flat as you wrote it is a `:bad_cell`, as 120, 120, 120 and 10.1, 20.3, 30.4 are.
 
@@ -180,7 +182,8 @@ These hold in one, two and three dimensions, with each of your floats at its exa
 
 **Cells from lengths and angles**
 - A cell with an infinity or a NaN is refused as `:not_finite`. Any other is refused as `:bad_cell` exactly when a length or an angle is out of range, or three angles don't clear flat by more than 2^-43 of a degree.
-- When the call succeeds, the box is the very one that `PeriodicBox(box.edges)` makes, so it gives the same answers. Its first edge is exactly a along x, and its second lies in the xy plane. The rest of its shape is only tested.
+- When the call succeeds, the box is the very one that `PeriodicBox(box.edges)` makes, so it gives the same answers. Its first edge is exactly a along x, and its second lies in the xy plane. The rest of its shape is only tested, apart from the next rule.
+- No edge is longer than the length that you gave. That's checked exactly on every call, which shortens the edge until it holds.
 
 **Displacements**
 - When the exact search answers, and not the shortcut, no other shift leads to a nearer copy, and the point as you gave it wins a tie.
@@ -218,6 +221,7 @@ These hold in one, two and three dimensions, with each of your floats at its exa
 - **The shortcut in floats.** It's compared with the exact search in slanted boxes and in crystals, down to points within a rounding error of a tie. Each of its answers there also has to be further from a tie than rounding could reach. Its limits are proved to fit the error bound in its comments, but that bound was worked out by hand. The two searches together are compared with a plain model that tries every nearby copy.
 - Every position, vector and length that's returned as floats. Positions and vectors are compared with exact whole numbers, down to a point and its own copy.
 - **That a box from a cell has your lengths and angles,** with positive y and z and exact right angles, and that a good cell is refused only as `:flat`. The edges are measured, at lengths from 1e-100 to 1e100, and down to cells that are all but flat.
+- **That no copy is further than it is on paper,** where every angle is 60°, 90° or 120°. Each such cell is tried at drawn lengths, in exact arithmetic that covers every shift. The allowance for rounding was worked out by hand.
 - That the margin of 2^-43 is enough to refuse every cell that's flat in decimals.
 - That `short_edges` returns its edges shortest first, and that no equivalent edges at all are shorter.
 - That swapping two points gives the opposite shift, and that a reported loop passes no point twice.
