@@ -130,18 +130,22 @@ At constant pressure or under shear, start at the first point, and add up the ve
 ```stet
 import geometry/skewbox { PeriodicBox }
 
-fn main() {
-  boxes = [PeriodicBox([[10.0]]), PeriodicBox([[10.5]]), PeriodicBox([[10.0]])]
-  points = [[8.0], [1.0], [4.0]]
-
-  var position = points[0], path: List<[F64; 1]> = [points[0]]
+fn path_through<n>(boxes: [PeriodicBox<n>], points: [[F64; n]]) -> List<[F64; n]> {
+  var position = points[0], path: List<[F64; n]> = [points[0]]
   for frame in 1..points.size {
     step = boxes[frame].displacement(points[frame - 1], points[frame])
     for axis, distance in step.vector { position[axis] += distance }
     path.push(position)
   }
 
-  Console.print("{path}")  // [[8], [11.5], [14.5]]
+  path
+}
+
+fn main() {
+  boxes = [PeriodicBox([[10.0]]), PeriodicBox([[10.5]]), PeriodicBox([[10.0]])]
+  (points, copies) = ([[8.0], [1.0], [4.0]], [[108.0], [116.5], [114.0]])
+  Console.print("{path_through(boxes, points)}")  // [[8], [11.5], [14.5]]
+  Console.print("{path_through(boxes, copies)}")  // [[108], [111.5], [114.5]]
 }
 ```
 
