@@ -127,13 +127,25 @@ Two boxes are the same when their edges, as you gave them and in that order, are
 
 At constant pressure or under shear, start at the first point, and add up the vector of each step's displacement, taken in the later frame's box. Such a path has no whole shifts: its positions needn't be copies of your points in any box.
 
+**This way needs each point wrapped into its own frame's box,** unlike the package's calls. Otherwise a point that's ten boxes out puts ten times the box's change into its step. The example wraps a point to its copy that's nearest to the middle of the box. In a slanted box that copy may lie a little outside the walls, but ties aside, the steps never depend on which copies you wrote. A point that's exactly on a wall can be such a tie.
+
 ```stet
 import geometry/skewbox { PeriodicBox }
+
+fn wrapped<n>(box: PeriodicBox<n>, point: [F64; n]) -> [F64; n] {
+  var middle = [0.0; n]
+  for edge in box.edges {
+    for axis, distance in edge { middle[axis] += distance / 2.0 }
+  }
+
+  box.image(point, box.displacement(middle, point).shift).position
+}
 
 fn path_through<n>(boxes: [PeriodicBox<n>], points: [[F64; n]]) -> List<[F64; n]> {
   var position = points[0], path: List<[F64; n]> = [points[0]]
   for frame in 1..points.size {
-    step = boxes[frame].displacement(points[frame - 1], points[frame])
+    before = wrapped(boxes[frame - 1], points[frame - 1])
+    step = boxes[frame].displacement(before, wrapped(boxes[frame], points[frame]))
     for axis, distance in step.vector { position[axis] += distance }
     path.push(position)
   }
@@ -232,7 +244,7 @@ These hold in one, two and three dimensions, with each of your floats at its exa
 - **That finding links gives `:too_many` and `:too_far` only when they apply,** and in that order. It's compared with a plain model that tries every pair at every shift, at exactly the limit and one below it.
 - That other copies of the points, or equivalent edges, make the same groups with the same directions. That follows from what's proved, but isn't proved itself.
 - The time and memory that finding links takes, or refusing to, which are only measured.
-- That the programs on this page print what they say.
+- That the programs on this page print what they say, and that the steps in a changing box don't depend on the copies.
 - That good points and links are answered, and `:too_far` is given only as listed above.
 
 ## What's checked at run time
