@@ -7,7 +7,7 @@ per_link=$(figure 'bytes a link')
 
 stet build bench/memory.stet -o tmp/memory >&2
 status=0
-for job in dense; do
+for job in dense dense-refused line needle needle-refused small crystal gas; do
   env time -f %M -o tmp/peak.txt tmp/memory "$job" > tmp/sizes.txt
   read -r points limit < tmp/sizes.txt
   peak=$(($(cat tmp/peak.txt) * 1024))

@@ -82,6 +82,7 @@ pub fn find<n>(
 
 fn put_in_order<n>(edit found: [Link<n>]) {
   claim every link: SpecLink { link.is_among(found) == link.is_among(old found) }
+  claim never allocates
 
   // The first sort is only for speed, as it leaves the second little to do.
   found.sort_by_int(link => link.from)
