@@ -114,7 +114,7 @@ Finding links fails with the first of these that applies:
 1. `:radii_mismatch` if there isn't one radius for each point.
 2. `:not_finite` for any point, cutoff or radius.
 3. `:negative_reach` if a cutoff or a radius is negative, which -0 isn't.
-4. `:too_many` if there are more links than `limit`. Its cost goes by the points and the limit, so choose a limit that fits your memory, at 40 bytes a link.
+4. `:too_many` if there are more links than `limit`. Its cost goes by the points and the limit, so choose a limit that fits your memory. Whether a call succeeds or is refused, allow 40 bytes a link up to the limit, 700 bytes a point, and 10 MB besides. Points take more if any number has very many binary digits, as described under Finding links below.
 5. `:too_far` if the shift of one of the links doesn't fit in an Int.
 
 ## Ties

@@ -92,14 +92,39 @@ fn Slab.bring_in(self, edit point: Hop) {
 }
 
 // How many steps along each edge may leave a point within reach of the cell.
-pub data Counts { a: List<Int>, b: List<Int>, c: List<Int> }
+pub data Counts { a: Outward, b: Outward, c: Outward }
 
 pub spec fn Counts.has(self, steps: SpecVector) -> Bool {
-  is_among(steps.x, @a) and is_among(steps.y, @b) and is_among(steps.z, @c)
+  @a.has(steps.x) and @b.has(steps.y) and @c.has(steps.z)
 }
 
-pub spec fn is_among(steps: Int, counts: [Int]) -> Bool {
-  any count in counts { count == steps }
+// The first few of 0, 1, -1, 2, -2 and so on, or of their opposites. In this order, a search with
+// too many links meets them before it meets the empty corners. They can outnumber the links, so
+// they're never held in a list.
+pub type Outward { pub readonly size: Int, is_up_first: Bool }
+
+pub spec fn Outward.has(self, count: Int) -> Bool { @place_of(count) < @size }
+
+pub spec fn Outward.place_of(self, count: Int) -> Int {
+  claim result >= 0
+
+  2 * count.abs() - if count != 0 and (count > 0) == @is_up_first { 1 } else { 0 }
+}
+
+fn Outward.covering(low: Int, high: Int) -> Outward {
+  claim every steps: Steps {
+    if low <= steps.count <= high { result.has(steps.count) }
+  }
+
+  Outward { size: 2 * max(-low, high) + Int(-low == high), is_up_first: high > -low }
+}
+
+pub fn Outward.at(self, place: Int) -> Int {
+  require place >= 0
+  claim every steps: Steps { (@place_of(steps.count) == place) == (steps.count == result) }
+
+  distance = place - place / 2
+  if (place % 2 == 1) == @is_up_first { distance } else { -distance }
 }
 
 // Whether these steps leave a point within reach of each of the three slabs.
@@ -130,9 +155,9 @@ pub fn Cell.counts_within(self, reach: Integer, point: Vector) -> Counts {
   }
 }
 
-fn Slab.counts_within(self, reach: Integer, point: Vector) -> List<Int> {
+fn Slab.counts_within(self, reach: Integer, point: Vector) -> Outward {
   claim every steps: Steps {
-    if @is_near(reach.value(), point.value(), steps.count) { is_among(steps.count, result) }
+    if @is_near(reach.value(), point.value(), steps.count) { result.has(steps.count) }
   }
 
   height = point.dot(@normal)
@@ -142,20 +167,7 @@ fn Slab.counts_within(self, reach: Integer, point: Vector) -> List<Int> {
     if @is_near(reach.value(), point.value(), steps.count) { low <= steps.count <= high }
   }
 
-  smallest_first(low, high)
-}
-
-// In this order, a search with too many links meets them before it meets the empty corners.
-fn smallest_first(low: Int, high: Int) -> List<Int> {
-  claim every steps: Steps {
-    if low <= steps.count <= high { is_among(steps.count, result) }
-  }
-
-  var counts = List.filled_by(high + 1 - low, at => low + at)
-  prove every count in low..=high { counts[count - low] == count and counts.has(count) }
-  counts.sort_by_int(count => count.abs())
-  prove every count in low..=high { counts.has(count) }
-  counts
+  Outward.covering(low, high)
 }
 
 fn Slab.steps_in(self, room: Integer) -> Int {

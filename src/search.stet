@@ -4,7 +4,7 @@
 // a point that's near the cell asks the tree who may be within its reach, and tests them exactly.
 
 import big { Integer }
-import ./cell { Cell, is_among }
+import ./cell { Cell }
 import ./coarse { key_of }
 import ./exact { SpecVector, Vector, shift_of }
 import ./hop { Hop }
@@ -184,37 +184,40 @@ fn Scene.take_turn<n>(self, number: Size, index: Tree, is_done: [Bool], edit tal
     due_links_are_near(self, link)
   }
 
-  for k, c in counts.c {
+  for k in 0..counts.c.size {
     invariant every link: SpecLink {
-      if @is_due(link, number, is_done) and is_among(@steps_to_start(link).z, counts.c[..k]) {
+      if @is_due(link, number, is_done) and counts.c.place_of(@steps_to_start(link).z) < k {
         tally.covers(link)
       }
     }
 
+    c = counts.c.at(k)
     spec before_plane = tally
-    for j, b in counts.b {
+    for j in 0..counts.b.size {
       invariant tally.is_sound(self) and tally.follows(before_plane)
       invariant every link: SpecLink {
         if @is_due(link, number, is_done)
             and @steps_to_start(link).z == c
-            and is_among(@steps_to_start(link).y, counts.b[..j]) {
+            and counts.b.place_of(@steps_to_start(link).y) < j {
           tally.covers(link)
         }
       }
 
+      b = counts.b.at(j)
       spec before_row = tally
-      for i, a in counts.a {
+      for i in 0..counts.a.size {
         invariant tally.is_sound(self) and tally.follows(before_row)
         invariant every link: SpecLink {
           if @is_due(link, number, is_done)
               and @steps_to_start(link).z == c
               and @steps_to_start(link).y == b
-              and is_among(@steps_to_start(link).x, counts.a[..i]) {
+              and counts.a.place_of(@steps_to_start(link).x) < i {
             tally.covers(link)
           }
         }
 
-        @look_around(number, @cell.moved(site.inside, a, b, c), index, is_done, edit tally)
+        start = @cell.moved(site.inside, counts.a.at(i), b, c)
+        @look_around(number, start, index, is_done, edit tally)
       }
     }
   }
