@@ -40,7 +40,8 @@ None.
 - A copy at exactly the cutoff, or at exactly the sum of two radii, is within reach. Each float counts at its exact value, and so does that sum.
 - A found link runs from the lower point number to the higher, and one to a point's own copy has a shift whose first nonzero number is positive. They're sorted by first point, second point and shift.
 - Finding links fails with the first that applies of `:radii_mismatch`, `:not_finite`, `:negative_reach`, `:too_many` and `:too_far`. The last is only for the shift of a link that would be given.
-- The cost of `:too_many` goes by the points and the limit, however many links there would be.
+- The cost of `:too_many` goes by the points and the limit, however many links there would be, apart from the slow inputs that README.md names.
+- The memory that README.md says to allow covers the peak of a call that succeeds, as well as one that's refused.
 - A negative limit is `:too_many` even with no links, since none is more than that.
 - A cutoff, a radius, a length or an angle that isn't finite has the same message as a coordinate that isn't.
 - Counting directions never makes `reassemble` fail, even where a loop that isn't reported has a total beyond an Int.

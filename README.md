@@ -114,7 +114,7 @@ Finding links fails with the first of these that applies:
 1. `:radii_mismatch` if there isn't one radius for each point.
 2. `:not_finite` for any point, cutoff or radius.
 3. `:negative_reach` if a cutoff or a radius is negative, which -0 isn't.
-4. `:too_many` if there are more links than `limit`. Its cost goes by the points and the limit, so choose a limit that fits your memory. Whether a call succeeds or is refused, allow 40 bytes a link up to the limit, 700 bytes a point, and 10 MB besides. Points take more if any number has very many binary digits, as described under Finding links below.
+4. `:too_many` if there are more links than `limit`. Its cost goes by the points and the limit, so choose a limit that fits your memory. Whether a call succeeds or is refused, allow 40 bytes a link up to the limit, 700 bytes a point, and 10 MB besides. Points take more if any number but zero is outside 1e-20 to 1e20 in size, so then allow 2,500 bytes for each.
 5. `:too_far` if the shift of one of the links doesn't fit in an Int.
 
 ## Ties
@@ -180,11 +180,12 @@ This takes no shortcut in floats: every link is decided in big integers, so a ti
 | A crystal in the sheared box, with `reassemble` | 3 million | 5.5 s |
 | That crystal in the vast cube, with a cutoff that takes in every pair | `:too_many` | 0.3 s |
 
-These inputs are slower:
+Large radii that just miss a mass of small points cost little, and bench/near_misses.stet times some. These inputs are slower:
 - **A reach that's longer than a short edge,** since each copy near the box is searched from. One point's 2 million links to itself take 4 s, and a million points in a slanted needle of a box, thinner than the cutoff, take 13 s.
 - **A tiny number that isn't zero,** since all of them are worked with to as many binary places as the finest. One coordinate of 1e-300 takes the liquid to 15 s and 1.2 GB.
-- **Many large radii that just miss many small points.** A point tests every other in the cube around its reach, at about 0.4 µs each. A hundred giants that each have the whole liquid in a corner of that cube take 50 s.
-- **Unlinked points that agree to 15 digits in every coordinate,** once they're brought into the box around the origin. Each such pair is tested, so 10,000 of them take 4 s.
+- **Many large radii that small points wrap closely around,** like a shell around a core. A group of points is passed over at once only if the upright box around it is out of reach. Otherwise each costs up to 50 ns, so 1,000 radii of 1,000, in a shell of 100,000 points that they miss by 10 or less, take 5 s.
+- **Many pairs that miss by less than 1e-15 of their reach or their largest coordinate,** once they're brought into the box around the origin. Each such pair is tested in big integers, at about 0.6 µs. That shell takes 6 s around just 100 radii, if it's within rounding of them.
+- **Unlinked points that agree to 15 digits in every coordinate,** in that same box. Each such pair is tested, so 10,000 of them take 4 s.
 
 ## What's proved
 These hold in one, two and three dimensions, with each of your floats at its exact value. They share three gaps:
@@ -243,7 +244,7 @@ These hold in one, two and three dimensions, with each of your floats at its exa
 - That swapping two points gives the opposite shift, and that a reported loop passes no point twice.
 - **That finding links gives `:too_many` and `:too_far` only when they apply,** and in that order. It's compared with a plain model that tries every pair at every shift, at exactly the limit and one below it.
 - That other copies of the points, or equivalent edges, make the same groups with the same directions. That follows from what's proved, but isn't proved itself.
-- The time and memory that finding links takes, or refusing to, which are only measured.
+- The time and memory that finding links takes, or refusing to, which are only measured. slow/memory.sh compares the peaks of native builds with the figures above.
 - That the programs on this page print what they say, and that the steps in a changing box don't depend on the copies.
 - That good points and links are answered, and `:too_far` is given only as listed above.
 

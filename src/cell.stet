@@ -173,6 +173,8 @@ fn Slab.counts_within(self, reach: Integer, point: Vector) -> Outward {
 fn Slab.steps_in(self, room: Integer) -> Int {
   claim @volume.value() > 0 and room.value() < (result + 1) * @volume.value()
 
+  // Most points aren't near a wall, and dividing is slow.
+  if not room.negative and room.compare(@volume) < 0 { return 0 }
   quotient(room, @volume, :floor).to_int() else panic("so long a reach has too many links")
 }
 

@@ -3,6 +3,8 @@
 
 import big { Integer, Nat, bit_size, power }
 
+part proofs/coarse
+
 // This leaves room to count 4,000 dropped digits, and a float has at most 2,098 in any units.
 const kept_digits = 52
 const keys_per_doubling = 1 << (kept_digits - 1)
@@ -21,15 +23,24 @@ spec fn excess(size: Int) -> Int { max(bit_size(size) - kept_digits, 0) }
 pub fn key_of(number: Integer) -> Int {
   claim result == key(number.value())
 
-  if number.negative { -key_of_size(number.magnitude) } else { key_of_size(number.magnitude) }
+  if number.negative { -key_of_size(number) } else { key_of_size(number) }
 }
 
-fn key_of_size(size: Nat) -> Int {
-  claim result == size_key(size.value())
+fn key_of_size(number: Integer) -> Int {
+  claim result == size_key(number.magnitude.value())
 
-  dropped = max(size.bit_length() - kept_digits, 0)
-  leading = size.shr(dropped).to_u64() else panic("the other digits were dropped")
-  dropped * keys_per_doubling + Int(leading)
+  dropped = max(number.magnitude.bit_length() - kept_digits, 0)
+
+  // Most numbers are small enough to shift without allocating.
+  leading = if dropped < 64 and number.to_i128() is some(small) {
+    prove small.abs() == number.magnitude.value()
+    proof big.power_of_two_is_shift(dropped)
+    Int(small.abs() >> dropped)
+  } else {
+    Int(number.magnitude.shr(dropped).to_u64() else panic("the other digits were dropped"))
+  }
+
+  dropped * keys_per_doubling + leading
 }
 
 // About how far apart two keys' numbers are. That may be beyond a float, so this is its logarithm.
@@ -43,7 +54,25 @@ fn scaled(packed: Int, halvings: Int) -> F64 {
   F64(packed - packed.sign() * dropped * keys_per_doubling).ldexp(dropped - halvings)
 }
 
-fn dropped_from(packed: Int) -> Int { max(packed.abs() / keys_per_doubling - 1, 0) }
+// A key's number, in units of 2^halvings, which can't be finer than the key is. It's off by at most
+// `slack(halvings)` of them.
+pub inline fn rough_value(packed: Int, halvings: Size) -> Int {
+  claim is_rough_value(result, packed, halvings)
+
+  (size, dropped) = (packed.abs(), dropped_from(packed))
+  (leading, extra) = (size - dropped * keys_per_doubling, Size(halvings - dropped))
+  rough = leading >> min(extra, kept_digits)
+  prove rough == leading / power(2, extra) by {
+    big.power_of_two_is_monotonic(min(extra, kept_digits), extra)
+  }
+
+  proof leading_digits_are_rough(leading, dropped, halvings)
+  if packed < 0 { -rough } else { rough }
+}
+
+pub fn slack(halvings: Size) -> Int { min(halvings, 1) }
+
+pub fn dropped_from(packed: Int) -> Int { max((packed.abs() >> (kept_digits - 1)) - 1, 0) }
 
 pub proof fn keys_keep_order(low: Int, high: Int) {
   require low <= high

@@ -10,3 +10,11 @@ test "keys tell how far apart their numbers are, at any size" {
     [-3, 1, 13].map(x => key_of(Integer.from_int(x).shl(zeros))) else panic("there are three")
   expect log2_distance(a, b) == F64(zeros + 2) and log2_distance(a, c) == F64(zeros + 4)
 }
+
+test "a key's rough value is its number with the last digits dropped, at any size" {
+  zeros: Size = each(0, 1, 60, 63, 64, 75, 76, 2_200)
+  leading = each(1, -1) * each(1 << 51, (1 << 52) - 1)
+  packed = key_of(Integer.from_int(leading).shl(zeros))
+  expect rough_value(packed, zeros) == leading and rough_value(packed, zeros + 3) == leading / 8
+  expect rough_value(packed, zeros + each(52, 64, 500)) == 0
+}

@@ -200,5 +200,6 @@ fn padded_basis<n>(box: PeriodicBox<n>, places: Places, added: Integer) -> Basis
 }
 
 fn comes_before<n>(first: Link<n>, second: Link<n>) -> Bool {
-  (first.from, first.to, first.shift) < (second.from, second.to, second.shift)
+  if first.from != second.from { return first.from < second.from }
+  (first.to, first.shift) < (second.to, second.shift)
 }

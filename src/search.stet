@@ -10,8 +10,9 @@ import ./exact { SpecVector, Vector, shift_of }
 import ./hop { Hop }
 import ./links { Link, SpecLink, value_of }
 import ./padding { is_own, leading }
+import ./probe { Ball, Probe, Reach, keys_of }
 import ./problem { Problem }
-import ./tree { Bounds, Item, Tree }
+import ./tree { Item, Tree }
 
 part proofs/search
 
@@ -28,7 +29,7 @@ pub data Scene { cell: Cell, sites: List<Site>, cutoff: Integer, largest_radius:
 pub spec fn Scene.is_valid(self) -> Bool {
   opaque
   @cutoff.value() >= 0 and every site in @sites {
-    site.radius.value() >= 0
+    0 <= site.radius.value() <= @largest_radius.value()
       and site.inside.is_copy_of(site.given, @cell.edges)
       and @cell.holds(site.inside.vector.value())
   }
@@ -144,7 +145,7 @@ fn Scene.indexed(self) -> (Tree, List<Size>) {
 
   var items = List.filled_by(@sites.size, number => {
     Site { inside, radius, given: _ } = @sites[number]
-    Item { number, center: keys_of(inside.vector), bounds: bounds_around(inside.vector, radius) }
+    Item { number, center: keys_of(inside.vector), radius: key_of(radius) }
   })
 
   index = Tree.of(edit items)
@@ -171,17 +172,16 @@ fn Scene.take_turn<n>(self, number: Size, index: Tree, is_done: [Bool], edit tal
     }
   }
 
-  site = @sites[number]
-
-  // No site that's still waiting has more than twice this one's radius.
-  counts = @cell.counts_within(@cutoff.add(site.radius.mul_int(3)), site.inside.vector)
+  (site, reach) = (@sites[number], @reach_of(number))
+  prove @is_enough(reach, number, is_done)
+  counts = @cell.counts_within(reach.farthest, site.inside.vector)
   prove every link: SpecLink {
     if @is_due(link, number, is_done) {
       counts.has(@steps_to_start(link))
         and @cell.shift_for(@steps_to_start(link)) == @shift_to_start(link)
     }
   } by {
-    due_links_are_near(self, link)
+    due_links_are_near(self, link, reach.farthest.value())
   }
 
   for k in 0..counts.c.size {
@@ -217,10 +217,29 @@ fn Scene.take_turn<n>(self, number: Size, index: Tree, is_done: [Bool], edit tal
         }
 
         start = @cell.moved(site.inside, counts.a.at(i), b, c)
-        @look_around(number, start, index, is_done, edit tally)
+        @look_around(number, start, reach, index, is_done, edit tally)
       }
     }
   }
+}
+
+// How far a site has to look on its turn. No site that's still waiting has more than twice its
+// radius, so a giant that has had its turn costs the small ones nothing.
+fn Scene.reach_of(self, number: Size) -> Reach {
+  proved require @is_valid()
+  claim result.own.value() == @cutoff.value() + @sites[number].radius.value()
+  claim every other, site in @sites {
+    if @digits(other) <= @digits(number) { site.radius.value() <= result.widest() }
+  } by {
+    if @digits(other) <= @digits(number) {
+      no_more_digits_is_at_most_twice(site.radius.value(), @sites[number].radius.value())
+    }
+  }
+
+  radius = @sites[number].radius
+  twice = radius.mul_int(2)
+  widest = if twice.compare(@largest_radius) < 0 { twice } else { @largest_radius }
+  Reach(@cutoff.add(radius), widest)
 }
 
 // Adds those of the links that lead from one copy of the site into the cell.
@@ -228,12 +247,14 @@ fn Scene.look_around<n>(
   self,
   number: Size,
   start: Hop,
+  reach: Reach,
   index: Tree,
   is_done: [Bool],
   edit tally: Tally<n>,
 ) {
   proved require @is_valid(), @has_dimensions(n), @is_indexed_by(index.items())
   proved require tally.is_sound(self), is_done.size == @sites.size, @is_copy(start, number)
+  proved require @is_enough(reach, number, is_done)
   claim succeeds or fails :too_many
   claim if succeeds { tally.is_sound(self) and tally.follows(old tally) }
   claim if succeeds {
@@ -244,15 +265,14 @@ fn Scene.look_around<n>(
     }
   }
 
-  own_reach = @cutoff.add(@sites[number].radius)
   prove every other, site in @sites {
     @reaches(@link_from(number, start, other))
-      == site.touches(start.vector.value(), own_reach.value())
+      == site.touches(start.vector.value(), reach.own.value())
   } by {
     copies_are_as_far_as_links(self, @link_from(number, start, other), start.vector.value())
   }
 
-  nearby = @sites_near(start.vector, own_reach, index)
+  nearby = @sites_near(start.vector, reach, index, is_done)
   for at, other in nearby {
     invariant every seen in nearby[..at] {
       seen < @sites.size
@@ -261,31 +281,38 @@ fn Scene.look_around<n>(
         }
     }
 
-    if not is_done[other] and @sites[other].is_touching(start.vector, own_reach) {
+    if @sites[other].is_touching(start.vector, reach.own) {
       prove @reaches(@link_from(number, start, other))
       tally.add(number, other, @sites[other].inside.shift.minus(start.shift), proof_only(self))
     }
   }
 }
 
-// The numbers of the sites that touch a ball, and of some that only touch its bounds.
-fn Scene.sites_near(self, center: Vector, radius: Integer, index: Tree) -> List<Size> {
-  proved require @is_indexed_by(index.items())
+// The numbers of the waiting sites that are within reach of a place, and of few others.
+fn Scene.sites_near(
+  self,
+  center: Vector,
+  reach: Reach,
+  index: Tree,
+  is_done: [Bool],
+) -> List<Size> {
+  proved require @is_indexed_by(index.items()), is_done.size == @sites.size
   claim every number, site in @sites {
-    if site.touches(center.value(), radius.value()) { result.has(number) }
-  }
-
-  region = bounds_around(center, radius)
-  prove every number, site in @sites {
-    if site.touches(center.value(), radius.value()) {
-      any item in index.items() { item.number == number and item.bounds.overlaps(region) }
+    if not is_done[number]
+        and site.radius.value() <= reach.widest()
+        and site.touches(center.value(), reach.own.value()) {
+      result.has(number)
     }
-  } by {
-    touching_sites_overlap(self, number, index.items(), region, center.value(), radius.value())
   }
 
   var numbers = List<Size>()
-  index.collect(region, edit numbers)
+  index.collect(Probe(center, reach), is_done, edit numbers)
+  prove every number, site in @sites {
+    if not is_done[number] and reach.wanted_from(center.value()).has(site.ball()) {
+      numbers.has(number)
+    }
+  }
+
   numbers
 }
 
@@ -329,16 +356,4 @@ fn narrowed<n>(shift: Vector) -> [Int; n]? {
   }
 
   leading<Int, n>([try shift.x.to_int(), try shift.y.to_int(), try shift.z.to_int()])
-}
-
-fn keys_of(point: Vector) -> [Int; 3] { [key_of(point.x), key_of(point.y), key_of(point.z)] }
-
-fn bounds_around(center: Vector, radius: Integer) -> Bounds {
-  claim is_around(result, center.value(), radius.value())
-
-  Vector { x, y, z } = center
-  Bounds {
-    low: [key_of(x.sub(radius)), key_of(y.sub(radius)), key_of(z.sub(radius))],
-    high: [key_of(x.add(radius)), key_of(y.add(radius)), key_of(z.add(radius))],
-  }
 }

@@ -1,16 +1,18 @@
-// Finds which of many upright boxes overlap another, by halving them again and again. Empty space
-// costs it nothing. Every coordinate here is a key from coarse.stet.
+// Finds which of many balls touch another, by halving them again and again. Empty space costs it
+// nothing. Every coordinate and radius here is a key from coarse.stet.
 
 import sorted
 import ./coarse
+import ./probe { Ball, Bounds, Probe }
 
 const leaf_size = 16
 
-pub data Bounds { low: [Int; 3], high: [Int; 3] }
-pub data Item { number: Size, center: [Int; 3], bounds: Bounds }
+pub data Item { number: Size, center: [Int; 3], radius: Int }
+
+pub fn Item.bounds(self) -> Bounds { Bounds { low: @center, high: @center, radius: @radius } }
 
 pub type Tree { bounds: Bounds, contents: Contents }
-  claim every item in @contents.items() { @bounds.contains(item.bounds) }
+  claim every item in @contents.items() { @bounds.contains(item.bounds()) }
 
 type Contents = leaf(List<Item>) | fork(Tree, Tree)
 
@@ -23,34 +25,6 @@ spec fn Contents.items(self) -> [Item] {
   }
 }
 
-spec fn Bounds.contains(self, other: Bounds) -> Bool {
-  every axis in 0..3 {
-    @low[axis] <= other.low[axis] and other.high[axis] <= @high[axis]
-  }
-}
-
-// Bounds that only touch overlap too.
-pub fn Bounds.overlaps(self, other: Bounds) -> Bool {
-  (@low[0] <= other.high[0])
-    & (other.low[0] <= @high[0])
-    & (@low[1] <= other.high[1])
-    & (other.low[1] <= @high[1])
-    & (@low[2] <= other.high[2])
-    & (other.low[2] <= @high[2])
-}
-
-fn Bounds.union(self, other: Bounds) -> Bounds {
-  claim result.contains(self) and result.contains(other)
-
-  var both = self
-  for axis in 0..3 {
-    both.low[axis] = min(@low[axis], other.low[axis])
-    both.high[axis] = max(@high[axis], other.high[axis])
-  }
-
-  both
-}
-
 // It leaves the items in the tree's order, in which those that are close mostly come together.
 pub fn Tree.of(edit items: [Item]) -> Tree {
   require items.size > 0
@@ -58,8 +32,8 @@ pub fn Tree.of(edit items: [Item]) -> Tree {
   decreases items.size
 
   if items.size <= leaf_size {
-    var bounds = items[0].bounds
-    for item in items { bounds = bounds.union(item.bounds) }
+    var bounds = items[0].bounds()
+    for item in items { bounds = bounds.union(item.bounds()) }
     return Tree { bounds, contents: :leaf(items) }
   }
 
@@ -91,29 +65,33 @@ fn put_lowest_first(edit items: [Item], count: Int) {
 
 // Taking the axes in turn would waste splits on a sheet or a thread, whose halves would overlap.
 fn widest_axis(items: [Item]) -> Int {
-  var all = Bounds { low: items[0].center, high: items[0].center }
-  for item in items {
-    all = all.union(Bounds { low: item.center, high: item.center })
-  }
+  var all = items[0].bounds()
+  for item in items { all = all.union(item.bounds()) }
 
   [0, 1, 2].max_by(axis => coarse.log2_distance(all.low[axis], all.high[axis]))
     else panic("there are three axes")
 }
 
-// Adds the number of each item that overlaps the region.
-pub fn Tree.collect(self, region: Bounds, edit numbers: List<Size>) {
+// Adds the number of each item that may be wanted, unless it's done.
+pub fn Tree.collect(self, probe: Probe, is_done: [Bool], edit numbers: List<Size>) {
   claim every number in old numbers { numbers.has(number) }
-  claim every item in @items() {
-    if item.bounds.overlaps(region) { numbers.has(item.number) }
+  claim every ball: Ball {
+    every item in @items() {
+      if probe.wanted.has(ball)
+          and item.bounds().holds(ball)
+          and is_done.get(item.number) == false {
+        numbers.has(item.number)
+      }
+    }
   }
 
   match @contents {
     :leaf(items) => for item in items {
-      if item.bounds.overlaps(region) { numbers.push(item.number) }
+      if not is_done[item.number] and probe.may_find(item.bounds()) { numbers.push(item.number) }
     }
     :fork(lower, upper) => {
-      if lower.bounds.overlaps(region) { lower.collect(region, edit numbers) }
-      if upper.bounds.overlaps(region) { upper.collect(region, edit numbers) }
+      if probe.may_find(lower.bounds) { lower.collect(probe, is_done, edit numbers) }
+      if probe.may_find(upper.bounds) { upper.collect(probe, is_done, edit numbers) }
     }
   }
 }

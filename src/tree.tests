@@ -1,30 +1,34 @@
+import big { Integer }
 import random { Rng }
+import ./exact { Vector }
+import ./probe { Reach }
 
+// Numbers this small are their own keys.
 fn any_item(edit rng: Rng, number: Size, spread: Int) -> Item {
-  radius = rng.below(20) >> rng.below(6)
-  var center = [0; 3], low = [0; 3], high = [0; 3]
-  for axis in 0..3 {
-    center[axis] = rng.between(-spread, spread)
-    (low[axis], high[axis]) = (center[axis] - radius, center[axis] + radius)
-  }
-
-  Item { number, center, bounds: Bounds { low, high } }
+  var center = [0; 3]
+  for edit x in center { x = rng.between(-spread, spread) }
+  Item { number, center, radius: rng.below(20) >> rng.below(6) }
 }
 
-test "a tree gives each item that touches a region once, and no other" {
+fn are_touching(first: Item, second: Item) -> Bool {
+  squared = [0, 1, 2].sum(axis => (first.center[axis] - second.center[axis]).pow(2))
+  squared <= (first.radius + second.radius).pow(2)
+}
+
+test "a tree gives each waiting item that touches a ball once, and no other" {
   var rng = random.new(each(0..3))
   spread = each(0, 3, 30)
   var items =
     List.filled_by(each(1, leaf_size, leaf_size + 1, 300), at => any_item(edit rng, at, spread))
   tree = Tree.of(edit items)
   for _ in 0..20 {
-    region = any_item(edit rng, 0, spread).bounds
-    touching = items.filter(item => [0, 1, 2].all(axis => {
-      max(item.bounds.low[axis], region.low[axis]) <= min(item.bounds.high[axis], region.high[axis])
-    }))
+    (ball, is_done) = (any_item(edit rng, 0, spread), items.map(_ => rng.chance(0.25)))
+    touching = items.filter(item => not is_done[item.number] and are_touching(item, ball))
 
+    [x, y, z] = ball.center
+    reach = Reach(Integer.from_int(ball.radius), Integer.from_int(19))
     var numbers = List<Size>()
-    tree.collect(region, edit numbers)
+    tree.collect(Probe(Vector(x, y, z), reach), is_done, edit numbers)
     expect numbers.sorted() == touching.map(item => item.number).sorted()
   }
 }

@@ -2,7 +2,7 @@
 //
 // A link is due on the turn of whichever of its ends goes first. It leads from some copy of that
 // site to the other's copy in the cell. So the first is among the copies that are counted, and the
-// second's bounds overlap those that the tree is asked about.
+// second is among the balls that the tree is asked for.
 
 part of search
 
@@ -37,25 +37,27 @@ spec fn Scene.is_copy(self, start: Hop, number: Int) -> Bool {
       .plus(@cell.edges.travel(start.shift.value().minus(site.inside.shift.value())))
 }
 
-spec fn is_around(bounds: Bounds, center: SpecVector, radius: Int) -> Bool {
-  opaque
-  every axis, x in [center.x, center.y, center.z] {
-    bounds.low[axis] == coarse.key(x - radius) and bounds.high[axis] == coarse.key(x + radius)
-  }
+spec fn Site.ball(self) -> Ball {
+  Ball { center: @inside.vector.value(), radius: @radius.value() }
 }
 
 spec fn Scene.is_indexed_by(self, items: [Item]) -> Bool {
   opaque
   every number, site in @sites {
-    any item in items {
-      item.number == number
-        and is_around(item.bounds, site.inside.vector.value(), site.radius.value())
-    }
+    any item in items { item.number == number and item.bounds().holds(site.ball()) }
   }
 }
 
 spec fn Scene.digits(self, number: Int) -> Int {
   if @sites.get(number) is some(site) { big.bit_size(site.radius.magnitude.value()) } else { 0 }
+}
+
+// Whether this is the site's own reach, and allows for the radius of each site that's waiting.
+spec fn Scene.is_enough(self, reach: Reach, number: Int, is_done: [Bool]) -> Bool {
+  @sites.get(number) is some(own)
+    and reach.own.value() == @cutoff.value() + own.radius.value()
+    and is_done.size == @sites.size
+    and every other, site in @sites { is_done[other] or site.radius.value() <= reach.widest() }
 }
 
 spec fn Scene.is_due(self, link: SpecLink, number: Int, is_done: [Bool]) -> Bool {
@@ -109,18 +111,19 @@ proof fn reach_is_mutual(scene: Scene, link: SpecLink) {
   claim scene.reaches(link.reversed())
 }
 
-proof fn due_links_are_near(scene: Scene, link: SpecLink) {
-  require scene.is_valid(), scene.reaches(link), scene.digits(link.to) <= scene.digits(link.from)
+proof fn due_links_are_near(scene: Scene, link: SpecLink, reach: Int) {
+  require scene.is_valid(), scene.reaches(link)
 
   spec from = scene.sites[link.from]
-  spec reach = scene.cutoff.value() + 3 * from.radius.value()
+
+  require scene.cutoff.value() + from.radius.value() + scene.sites[link.to].radius.value() <= reach
+
   claim scene.cell.is_near(reach, from.inside.vector.value(), scene.steps_to_start(link))
   claim scene.cell.shift_for(scene.steps_to_start(link)) == scene.shift_to_start(link)
 
   to = scene.sites[link.to]
   start = from.inside.vector.value().plus(scene.cell.edges.travel(scene.shift_to_start(link)))
   copies_are_as_far_as_links(scene, link, start)
-  no_more_digits_is_at_most_twice(to.radius.value(), from.radius.value())
   cell.reaching_copies_are_near(
     scene.cell,
     reach,
@@ -133,50 +136,4 @@ proof fn due_links_are_near(scene: Scene, link: SpecLink) {
 proof fn no_more_digits_is_at_most_twice(small: Int, large: Int) {
   require small >= 0, large >= 0, big.bit_size(small) <= big.bit_size(large)
   claim small <= 2 * large
-}
-
-proof fn touching_sites_overlap(
-  scene: Scene,
-  number: Int,
-  items: [Item],
-  region: Bounds,
-  center: SpecVector,
-  radius: Int,
-) {
-  require scene.is_indexed_by(items), is_around(region, center, radius)
-  require 0 <= number < scene.sites.size, scene.sites[number].touches(center, radius)
-  claim any item in items { item.number == number and item.bounds.overlaps(region) }
-
-  (inside, size) = (scene.sites[number].inside.vector.value(), scene.sites[number].radius.value())
-  if items.first_where(item => item.number == number and is_around(item.bounds, inside, size))
-      is some(own) {
-    bounds_in_reach_overlap(own.bounds, inside, size, region, center, radius)
-  }
-}
-
-proof fn bounds_in_reach_overlap(
-  first: Bounds,
-  a: SpecVector,
-  a_radius: Int,
-  second: Bounds,
-  b: SpecVector,
-  b_radius: Int,
-) {
-  require is_around(first, a, a_radius), is_around(second, b, b_radius)
-  require a.minus(b).is_within(a_radius + b_radius)
-  claim first.overlaps(second)
-
-  exact.coordinates_are_within_length(a.minus(b), a_radius + b_radius)
-  ranges_in_reach_overlap(a.x, a_radius, b.x, b_radius)
-  ranges_in_reach_overlap(a.y, a_radius, b.y, b_radius)
-  ranges_in_reach_overlap(a.z, a_radius, b.z, b_radius)
-}
-
-proof fn ranges_in_reach_overlap(a: Int, a_radius: Int, b: Int, b_radius: Int) {
-  require (a - b).abs() <= a_radius + b_radius
-  claim coarse.key(a - a_radius) <= coarse.key(b + b_radius)
-  claim coarse.key(b - b_radius) <= coarse.key(a + a_radius)
-
-  coarse.keys_keep_order(a - a_radius, b + b_radius)
-  coarse.keys_keep_order(b - b_radius, a + a_radius)
 }
