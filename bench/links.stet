@@ -22,6 +22,7 @@ fn main() {
   timed("a liquid of mixed radii, with one giant", () => mixture(sheared))
   timed("an endless crystal, reassembled", () => is_one_group(sheared, 3_000_000, 3))
   timed("a whole crystal, reassembled", () => is_one_group(cube(1e9), 2_970_000, 0))
+  timed("a thousand points with a long reach", () => has_ten_million_links())
   timed("refusing a crystal's every pair", () => is_refused(cube(1e9), crystal(), 1_000.0))
   timed("refusing a droplet in its vapor", () => is_refused(cube(1e9), with_vapor(), 1_000.0))
   timed("refusing one point's copies", () => is_refused(sheared, [[0.0; 3]], 25_000.0))
@@ -82,6 +83,11 @@ fn is_one_group(box: PeriodicBox<3>, link_count: Int, directions: Int) -> Bool {
     and groups.size == 1
     and groups[0].directions == directions
     and (groups[0].extent is :whole) == (directions == 0)
+}
+
+fn has_ten_million_links() -> Bool {
+  points = crystal().filter(point => point.all(x => x < 10.0))
+  find_links(cube(10.0), points, 16.8, limit).size == 9_966_000
 }
 
 fn is_refused(box: PeriodicBox<3>, points: [[F64; 3]], reach: F64) -> Bool {
