@@ -161,6 +161,7 @@ fn Probe.may_reach(self, bounds: Bounds) -> Bool {
     if @wanted.has(ball) and bounds.holds(ball) and @region.holds(ball) { gaps.is_within(reach) }
   } by {
     if @wanted.has(ball) and bounds.holds(ball) and @region.holds(ball) {
+      // Neither radius is more than its rough value and the slack.
       coarse.is_at_most(ball.radius, widest, widest_key, @halvings)
       coarse.is_at_most(@wanted.ball.radius, @rough_radius, key(@wanted.ball.radius), @halvings)
       gaps_are_within(gaps, reach, power(2, @halvings), @wanted, ball)

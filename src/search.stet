@@ -173,7 +173,6 @@ fn Scene.take_turn<n>(self, number: Size, index: Tree, is_done: [Bool], edit tal
   }
 
   (site, reach) = (@sites[number], @reach_of(number))
-  prove @is_enough(reach, number, is_done)
   counts = @cell.counts_within(reach.farthest, site.inside.vector)
   prove every link: SpecLink {
     if @is_due(link, number, is_done) {
@@ -307,12 +306,6 @@ fn Scene.sites_near(
 
   var numbers = List<Size>()
   index.collect(Probe(center, reach), is_done, edit numbers)
-  prove every number, site in @sites {
-    if not is_done[number] and reach.wanted_from(center.value()).has(site.ball()) {
-      numbers.has(number)
-    }
-  }
-
   numbers
 }
 

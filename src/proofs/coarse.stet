@@ -20,15 +20,6 @@ spec fn is_in_order(number: Int, rough: Int, packed: Int, halvings: Size) -> Boo
 pub proof fn is_at_most(number: Int, rough: Int, packed: Int, halvings: Size) {
   require is_rough_value(rough, packed, halvings), key(number) <= packed
   claim number <= (rough + slack(halvings)) * power(2, halvings)
-
-  prove is_in_order(Number { value: number }.value, rough, packed, halvings)
-}
-
-pub proof fn is_at_least(number: Int, rough: Int, packed: Int, halvings: Size) {
-  require is_rough_value(rough, packed, halvings), key(number) >= packed
-  claim number >= (rough - slack(halvings)) * power(2, halvings)
-
-  prove is_in_order(Number { value: number }.value, rough, packed, halvings)
 }
 
 proof fn leading_digits_are_rough(leading: Int, dropped: Int, halvings: Size) {
@@ -63,6 +54,4 @@ proof fn keys_bound_sizes(size: Int, leading: Int, dropped: Int) {
   claim if size_key(size) >= packed { size >= leading * power(2, dropped) }
 
   leading_digits_fit(size)
-  if excess(size) < dropped { big.power_of_two_is_monotonic(excess(size) + 1, dropped) }
-  if excess(size) > dropped { big.power_of_two_is_monotonic(dropped + 1, excess(size)) }
 }

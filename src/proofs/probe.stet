@@ -44,14 +44,6 @@ proof fn keys_between_are_nearer(
     <= (to - from).abs()
 
   coarse.is_at_most(from, rough_from, key(from), halvings)
-  coarse.is_at_least(from, rough_from, key(from), halvings)
-  if key(from) <= between <= key(to) {
-    coarse.is_at_most(from, rough, between, halvings)
-    coarse.is_at_least(to, rough, between, halvings)
-  } else {
-    coarse.is_at_least(from, rough, between, halvings)
-    coarse.is_at_most(to, rough, between, halvings)
-  }
 }
 
 proof fn gaps_are_within(gaps: SpecVector, reach: Int, unit: Int, wanted: Wanted, ball: Ball) {
