@@ -1,7 +1,7 @@
 # Notes
 
 ## Open questions
-None.
+- Should README's example for a changing box wrap a point between the walls of a slanted box? It takes the copy nearest to the box's middle, since no call gives fractional coordinates. That's the same in a line or a rectangular box, and never depends on the copy that was written. In a slanted box, a point near a corner may wrap to just outside.
 
 ## Rules that must always hold
 1. No other copy of a point is nearer than the one that I'm given.
