@@ -73,6 +73,11 @@ test "a cutoff of exactly its length finds every neighbor in a face-centered cub
   expect own_links(box, 2.9999999) == ([], 0)
 }
 
+test "it finds them all in another cell of that crystal, with three different angles" {
+  expect own_links(box_from_cell([3.0; 3], [60.0, 90.0, 120.0]), 3.0)
+    == ([[0, 0, 1], [0, 1, -1], [0, 1, 0], [1, 0, 0], [1, 1, -1], [1, 1, 0]], 3)
+}
+
 test "it reaches along each edge of a rhombohedral cell" {
   expect own_links(box_from_cell([3.0; 3], [75.0; 3]), 3.0)
     == ([[0, 0, 1], [0, 1, 0], [1, 0, 0]], 3)

@@ -34,6 +34,12 @@ test "points are linked across a wall, and at exactly the cutoff" {
   expect in_line(10.0, [1.0, 1_009.0, 4.0], 3.0) == [(0, 1, [-101]), (0, 2, [0])]
 }
 
+test "an edge that points backward reverses the shifts" {
+  (box, points) = (PeriodicBox([[-10.0]]), [[1.0], [9.0], [4.0]])
+  links = find_links(box, points, 3.0, 100)
+  expect written(links) == [(0, 1, [1]), (0, 2, [0])] and directions(box, points, links) == [0]
+}
+
 test "a point is linked to its own copies, by shifts of the given edges" {
   (box, points) = (PeriodicBox([[10.0, 0.0], [24.0, 8.0]]), [[1.0, 1.0]])
   expect find_links(box, points, 8.0, 100) == [] and directions(box, points, []) == [0]
@@ -59,6 +65,31 @@ test "diamond's two atoms make a framework" {
   expect find_links(box, points, each(1e10, 1e300), each(100, Int.max_value())) fails :too_many
 }
 
+test "a pair's own length, which is rounded, may be too short a cutoff for it" {
+  box = PeriodicBox([[0.0, 2.0, 2.0], [2.0, 0.0, 2.0], [2.0, 2.0, 0.0]])
+  points = [[0.0; 3], [1.0; 3]]
+  length = box.displacement(points[0], points[1]).length()
+  expect length == 1.7320508075688772 and find_links(box, points, length, 100) == []
+
+  links = find_links(box, points, 1.7320508075688774, 100)
+  expect links.size == 4 and directions(box, points, links) == [3]
+}
+
+test "cuprite's two frameworks are one group or two, according to the box" {
+  cube = PeriodicBox([[4.0, 0.0, 0.0], [0.0, 4.0, 0.0], [0.0, 0.0, 4.0]])
+  points = [[0.0; 3], [2.0; 3], [1.0; 3], [3.0, 3.0, 1.0], [3.0, 1.0, 3.0], [1.0, 3.0, 3.0]]
+  links = find_links(cube, points, 2.0, 100)
+  expect links.size == 8 and directions(cube, points, links) == [3]
+
+  doubled = PeriodicBox([[0.0, 4.0, 4.0], [4.0, 0.0, 4.0], [4.0, 4.0, 0.0]])
+  more_points = [0.0, 4.0].flat_map(offset => points.map(([x, y, z]) => [x + offset, y, z]))
+  more_links = find_links(doubled, more_points, 2.0, 100)
+  groups = reassemble(doubled, more_points, more_links).groups
+  expect more_links.size == 16
+  expect groups.map(group => group.members) == [[0, 1, 2, 3, 4, 5], [6, 7, 8, 9, 10, 11]]
+  expect groups.map(group => group.directions) == [3, 3]
+}
+
 test "two layers join into a sheet, and then a framework" {
   box = PeriodicBox([[2.0, 0.0, 0.0], [0.0, 2.0, 0.0], [7.0, 0.0, 6.0]])
   points = [[0.0; 3], [0.0, 0.0, 3.0]]
@@ -71,6 +102,17 @@ test "two layers join into a sheet, and then a framework" {
 test "two points reach as far as the sum of their radii" {
   expect by_radii(10.0, [9.5, 1.0, 2.0], [1.0, 0.5, 0.25]) == [(0, 1, [1])]
   expect in_line(10.0, [9.5, 1.0, 2.0], 1.5) == [(0, 1, [1]), (1, 2, [0])]
+}
+
+test "a point with no radius is linked at exactly the other's, in a slanted box" {
+  (box, points) = (PeriodicBox([[10.0, 0.0], [4.0, 8.0]]), [[0.0, 0.0], [7.0, 4.0]])
+  sheet = find_links_by_radii(box, points, [0.0, 5.0], 100)
+  expect written(sheet)
+    == [(0, 1, [-1, 0]), (0, 1, [0, -1]), (1, 1, [0, 1]), (1, 1, [1, -1]), (1, 1, [1, 0])]
+  expect directions(box, points, sheet) == [2]
+
+  chain = find_links_by_radii(box, points, [0.0, 4.999], 100)
+  expect written(chain) == [(1, 1, [0, 1])] and directions(box, points, chain) == [0, 1]
 }
 
 test "each float counts at its exact value, and so does a sum of radii" {

@@ -12,6 +12,12 @@ test "a step of exactly half a box goes to the copy that was written" {
   expect unwrap(PeriodicBox([[10.0]]), [[0.0], [end]])[1] == Image { position: [end], shift: [0] }
 }
 
+test "a true step of more than half a box is taken for a shorter one the other way" {
+  track = unwrap(PeriodicBox([[10.0]]), [[0.0], [6.0], [2.0]])
+  expect track.map(image => image.position[0]) == [0.0, -4.0, -8.0]
+  expect track.map(image => image.shift[0]) == [0, -1, -1]
+}
+
 test "an empty track stays empty, and a first point stays where it is" {
   box = PeriodicBox([[10.0]])
   expect unwrap(box, []) == []
