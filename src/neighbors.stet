@@ -1,13 +1,13 @@
 // Finds links among the user's floats, by handing their exact values to search.stet.
 
 import big { Integer }
-import random { Rng }
 import ./cell { Cell }
 import ./exact { Basis, SpecBasis, SpecVector, Vector }
 import ./floats {
   Places, are_finite, basis_of, check_finite, offset_between, places_for, specks, to_units, unit,
   units, vector_of,
 }
+import ./link_order { put_in_order }
 import ./links { Link, SpecLink }
 import ./padding { is_own, is_padding_of, padded }
 import ./periodic_box { PeriodicBox }
@@ -79,42 +79,6 @@ pub fn find<n>(
   var found = scene_of(box, points, radii, cutoff).links<n>(limit)
   put_in_order(edit found)
   found
-}
-
-fn put_in_order<n>(edit found: [Link<n>]) {
-  claim every link: SpecLink { link.is_among(found) == link.is_among(old found) }
-  claim never allocates
-
-  var rng = random.new(0)
-  quicksort(edit found, edit rng)
-  for at in 1..found.size {
-    if not comes_before(found[at - 1], found[at]) { panic("the search finds each link once") }
-  }
-}
-
-// std's sorts take a second copy of the links, and the prover can't show that `sort_unstable` loses
-// none. The pivots are drawn, since a crystal's links come in regular patterns.
-fn quicksort<n>(edit found: [Link<n>], edit rng: Rng) {
-  claim is_permutation(found, old found)
-  decreases found.size
-
-  if found.size < 2 { return }
-  last = found.size - 1
-  found.swap(rng.below(found.size), last)
-
-  // Swapping every link saves a branch that can't be predicted.
-  var lower = 0
-  for at in 0..last {
-    is_lower = comes_before(found[at], found[last])
-    found.swap(lower, at)
-    lower += Int(is_lower)
-  }
-
-  found.swap(lower, last)
-
-  // allow(deep-input): with drawn pivots and no two links alike, a billion go about 80 deep.
-  quicksort(edit found[..lower], edit rng)
-  quicksort(edit found[lower + 1..], edit rng)
 }
 
 fn check_input<n>(points: [[F64; n]], radii: [F64], cutoff: F64) {
@@ -197,9 +161,4 @@ fn padded_basis<n>(box: PeriodicBox<n>, places: Places, added: Integer) -> Basis
     b: own.get(1) else Vector { x: zero, y: added, z: zero },
     c: own.get(2) else Vector { x: zero, y: zero, z: added },
   }
-}
-
-fn comes_before<n>(first: Link<n>, second: Link<n>) -> Bool {
-  if first.from != second.from { return first.from < second.from }
-  (first.to, first.shift) < (second.to, second.shift)
 }
