@@ -130,8 +130,11 @@ fn scene_in<n>(
     if size.compare(largest_radius) > 0 { largest_radius = size }
   }
 
-  // An added edge is so long that no link crosses it, and no turn even looks across it.
-  added = reach_in(places, cutoff).add(largest_radius.mul_int(3)).mul_int(2).add_int(1)
+  // The points of a line or a plane lie midway between the walls that an added edge leads across.
+  // With those walls just beyond the longest reach, no link crosses them and no turn looks past
+  // them.
+  longest_reach = reach_in(places, cutoff).add(largest_radius.mul_int(2))
+  added = longest_reach.mul_int(2).add_int(1)
   home = Cell(padded_basis(box, places, added))
   sites = List.filled_by(points.size, at => Site(home, point_in(places, points[at]), sizes[at]))
   Scene { cell: home, sites, cutoff: reach_in(places, cutoff), largest_radius }
