@@ -2,9 +2,10 @@
 // only a few that are near it, however slanted the user's edges are.
 
 import big { Integer }
-import ./exact { Basis, SpecBasis, SpecVector, Vector }
+import ./exact { Basis, SpecBasis, SpecNumber, SpecVector, Vector, shift_of }
 import ./frame { Frame }
 import ./hop { Hop }
+import ./sweep { Outward, Sweep }
 
 // The space between two opposite walls, which `edge` leads across. A point is in it if its dot
 // product with `normal` is within half of `volume`, which is the edge's own dot product with it.
@@ -91,42 +92,6 @@ fn Slab.bring_in(self, edit point: Hop) {
   if not count.is_zero() { point = point.after_steps(count, @edge) }
 }
 
-// How many steps along each edge may leave a point within reach of the cell.
-pub data Counts { a: Outward, b: Outward, c: Outward }
-
-pub spec fn Counts.has(self, steps: SpecVector) -> Bool {
-  @a.has(steps.x) and @b.has(steps.y) and @c.has(steps.z)
-}
-
-// The first few of 0, 1, -1, 2, -2 and so on, or of their opposites. In this order, a search with
-// too many links meets them before it meets the empty corners. They can outnumber the links, so
-// they're never held in a list.
-pub type Outward { pub readonly size: Int, is_up_first: Bool }
-
-pub spec fn Outward.has(self, count: Int) -> Bool { @place_of(count) < @size }
-
-pub spec fn Outward.place_of(self, count: Int) -> Int {
-  claim result >= 0
-
-  2 * count.abs() - if count != 0 and (count > 0) == @is_up_first { 1 } else { 0 }
-}
-
-fn Outward.covering(low: Int, high: Int) -> Outward {
-  claim every steps: Steps {
-    if low <= steps.count <= high { result.has(steps.count) }
-  }
-
-  Outward { size: 2 * max(-low, high) + Int(-low == high), is_up_first: high > -low }
-}
-
-pub fn Outward.at(self, place: Int) -> Int {
-  require place >= 0
-  claim every steps: Steps { (@place_of(steps.count) == place) == (steps.count == result) }
-
-  distance = place - place / 2
-  if (place % 2 == 1) == @is_up_first { distance } else { -distance }
-}
-
 // Whether these steps leave a point within reach of each of the three slabs.
 pub spec fn Cell.is_near(self, reach: Int, point: SpecVector, steps: SpecVector) -> Bool {
   opaque
@@ -140,31 +105,29 @@ spec fn Slab.is_near(self, reach: Int, point: SpecVector, steps: Int) -> Bool {
   -limit <= @height(point) + steps * @volume.value() <= limit
 }
 
-// A number of any size.
-spec data Steps { count: Int }
-
-pub fn Cell.counts_within(self, reach: Integer, point: Vector) -> Counts {
+// The steps along each edge that may leave a point within reach of the cell.
+pub fn Cell.sweep_within(self, reach: Integer, point: Vector) -> Sweep {
   claim every steps: SpecVector {
-    if @is_near(reach.value(), point.value(), steps) { result.has(steps) }
+    if @is_near(reach.value(), point.value(), steps) { result.will_give(steps) }
   }
 
-  Counts {
-    a: @a.counts_within(reach, point),
-    b: @b.counts_within(reach, point),
-    c: @c.counts_within(reach, point),
-  }
+  Sweep(
+    @a.counts_within(reach, point),
+    @b.counts_within(reach, point),
+    @c.counts_within(reach, point),
+  )
 }
 
 fn Slab.counts_within(self, reach: Integer, point: Vector) -> Outward {
-  claim every steps: Steps {
-    if @is_near(reach.value(), point.value(), steps.count) { result.has(steps.count) }
+  claim every steps: SpecNumber {
+    if @is_near(reach.value(), point.value(), steps.value) { result.has(steps.value) }
   }
 
   height = point.dot(@normal)
   limit = @volume.shr(1).add(reach.mul(@normal_length))
   (low, high) = (-@steps_in(limit.add(height)), @steps_in(limit.sub(height)))
-  prove every steps: Steps {
-    if @is_near(reach.value(), point.value(), steps.count) { low <= steps.count <= high }
+  prove every steps: SpecNumber {
+    if @is_near(reach.value(), point.value(), steps.value) { low <= steps.value <= high }
   }
 
   Outward.covering(low, high)
@@ -178,14 +141,14 @@ fn Slab.steps_in(self, room: Integer) -> Int {
   quotient(room, @volume, :floor).to_int() else panic("so long a reach has too many links")
 }
 
-pub fn Cell.moved(self, point: Hop, a: Int, b: Int, c: Int) -> Hop {
-  spec shift = @shift_for(SpecVector { x: a, y: b, z: c })
+pub fn Cell.moved(self, point: Hop, steps: [Int; 3]) -> Hop {
+  spec shift = @shift_for(shift_of(steps))
   claim result.shift.value() == point.shift.value().plus(shift)
   claim result.vector.value() == point.vector.value().plus(@edges.travel(shift)) by {
-    frame.no_copy_is_gained(@frame(), @edges, SpecVector { x: a, y: b, z: c })
+    frame.no_copy_is_gained(@frame(), @edges, shift_of(steps))
   }
 
-  @a.moved(@b.moved(@c.moved(point, c), b), a)
+  @a.moved(@b.moved(@c.moved(point, steps[2]), steps[1]), steps[0])
 }
 
 fn Slab.moved(self, take point: Hop, count: Int) -> Hop {

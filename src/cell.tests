@@ -15,16 +15,23 @@ test "a point on a wall stays where it is" {
   expect Cell(sheared()).copy_inside(point).vector == point
 }
 
-fn Outward.list(self) -> List<Int> { List.filled_by(@size, place => @at(place)) }
+fn all_steps(take sweep: Sweep) -> List<[Int; 3]> {
+  var all = List<[Int; 3]>()
+  while sweep.next() is some(steps) { all.push(steps) }
+  all
+}
 
 test "a copy that only just reaches a wall is counted, and the nearest come first" {
   cell = Cell(sheared())
   point = cell.copy_inside(Vector(1, 0, 0))
-  counts = cell.counts_within(Integer.from_int(5), point.vector)
-  expect counts.a.list().map(count => count.abs()) == [0, 1, 1, 2]
-  expect cell.moved(point, counts.a.at(3), 0, 0).vector == Vector(-7, 0, 0)
-  expect counts.b.list() == [0, -1, 1] and counts.c.list() == [0, -1, 1]
-  expect cell.counts_within(Integer.from_int(4), point.vector).c.list() == [0]
+  all = all_steps(cell.sweep_within(Integer.from_int(5), point.vector))
+  row = all[..4].map(steps => steps[0])
+  expect row.map(count => count.abs()) == [0, 1, 1, 2]
+  expect cell.moved(point, all[3]).vector == Vector(-7, 0, 0)
+  expect all == [0, -1, 1].flat_map(c => [0, -1, 1].flat_map(b => row.map(a => [a, b, c])))
+
+  fewer = all_steps(cell.sweep_within(Integer.from_int(4), point.vector))
+  expect fewer.size == 9 and fewer.all(steps => steps[2] == 0)
 }
 
 expect Cell(sheared()).fewest_own_links(Integer.from_int(11), 3).is_zero()

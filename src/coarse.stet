@@ -2,6 +2,7 @@
 // *key* has a number's leading digits and a count of the rest. Close numbers may share one.
 
 import big { Integer, Nat, bit_size, power }
+import ./exact { SpecNumber }
 
 part proofs/coarse
 

@@ -11,6 +11,10 @@ pub data Basis { a: Vector, b: Vector, c: Vector }
 pub spec data SpecVector { x: Int, y: Int, z: Int }
 pub spec data SpecBasis { a: SpecVector, b: SpecVector, c: SpecVector }
 
+// A whole number of any size. A claim about `every x: Int` would cover only those that fit in 64
+// bits, but the field of a spec type has no limit.
+pub spec data SpecNumber { value: Int }
+
 pub spec fn SpecVector.plus(self, other: SpecVector) -> SpecVector {
   SpecVector { x: @x + other.x, y: @y + other.y, z: @z + other.z }
 }

@@ -173,52 +173,24 @@ fn Scene.take_turn<n>(self, number: Size, index: Tree, is_done: [Bool], edit tal
   }
 
   (site, reach) = (@sites[number], @reach_of(number))
-  counts = @cell.counts_within(reach.farthest, site.inside.vector)
+  var sweep = @cell.sweep_within(reach.farthest, site.inside.vector)
   prove every link: SpecLink {
     if @is_due(link, number, is_done) {
-      counts.has(@steps_to_start(link))
+      sweep.will_give(@steps_to_start(link))
         and @cell.shift_for(@steps_to_start(link)) == @shift_to_start(link)
     }
   } by {
     due_links_are_near(self, link, reach.farthest.value())
   }
 
-  for k in 0..counts.c.size {
+  while sweep.next() is some(steps) {
     invariant every link: SpecLink {
-      if @is_due(link, number, is_done) and counts.c.place_of(@steps_to_start(link).z) < k {
-        tally.covers(link)
+      if @is_due(link, number, is_done) {
+        tally.covers(link) or sweep.will_give(@steps_to_start(link))
       }
     }
 
-    c = counts.c.at(k)
-    spec before_plane = tally
-    for j in 0..counts.b.size {
-      invariant tally.is_sound(self) and tally.follows(before_plane)
-      invariant every link: SpecLink {
-        if @is_due(link, number, is_done)
-            and @steps_to_start(link).z == c
-            and counts.b.place_of(@steps_to_start(link).y) < j {
-          tally.covers(link)
-        }
-      }
-
-      b = counts.b.at(j)
-      spec before_row = tally
-      for i in 0..counts.a.size {
-        invariant tally.is_sound(self) and tally.follows(before_row)
-        invariant every link: SpecLink {
-          if @is_due(link, number, is_done)
-              and @steps_to_start(link).z == c
-              and @steps_to_start(link).y == b
-              and counts.a.place_of(@steps_to_start(link).x) < i {
-            tally.covers(link)
-          }
-        }
-
-        start = @cell.moved(site.inside, counts.a.at(i), b, c)
-        @look_around(number, start, reach, index, is_done, edit tally)
-      }
-    }
+    @look_around(number, @cell.moved(site.inside, steps), reach, index, is_done, edit tally)
   }
 }
 

@@ -2,14 +2,11 @@
 
 part of coarse
 
-// A number of any size.
-spec data Number { value: Int }
-
 // Whether this, give or take the slack, is above all numbers with lower keys and below all those
 // with higher ones. Both include the numbers that have this very key.
 pub spec fn is_rough_value(rough: Int, packed: Int, halvings: Size) -> Bool {
   opaque
-  every number: Number { is_in_order(number.value, rough, packed, halvings) }
+  every number: SpecNumber { is_in_order(number.value, rough, packed, halvings) }
 }
 
 spec fn is_in_order(number: Int, rough: Int, packed: Int, halvings: Size) -> Bool {
@@ -36,7 +33,7 @@ proof fn leading_digits_are_rough(leading: Int, dropped: Int, halvings: Size) {
     big.exponents_add(2, halvings - dropped, dropped)
   }
 
-  prove every number: Number {
+  prove every number: SpecNumber {
     is_in_order(number.value, rough, packed, halvings)
       and is_in_order(number.value, -rough, -packed, halvings)
   } by {
