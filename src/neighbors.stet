@@ -12,7 +12,8 @@ import ./links { Link, SpecLink }
 import ./padding { is_own, is_padding_of, padded }
 import ./periodic_box { PeriodicBox }
 import ./problem { Problem }
-import ./search { Scene, Site }
+import ./scene { Scene, Site }
+import ./search
 
 part proofs/neighbors
 
@@ -76,7 +77,7 @@ pub fn find<n>(
   }
 
   check_input(points, radii, cutoff)
-  var found = scene_of(box, points, radii, cutoff).links<n>(limit)
+  var found = search.links_in<n>(scene_of(box, points, radii, cutoff), limit)
   put_in_order(edit found)
   found
 }
@@ -131,8 +132,7 @@ fn scene_in<n>(
   }
 
   // The points of a line or a plane lie midway between the walls that an added edge leads across.
-  // With those walls just beyond the longest reach, no link crosses them and no turn looks past
-  // them.
+  // Those walls are just beyond the longest reach, so no link or turn gets past them.
   longest_reach = reach_in(places, cutoff).add(largest_radius.mul_int(2))
   added = longest_reach.mul_int(2).add_int(1)
   home = Cell(padded_basis(box, places, added))

@@ -1,5 +1,8 @@
+import big { Integer }
 import random { Rng }
+import ./cell { Cell }
 import ./exact { Basis }
+import ./scene { Site }
 
 // Sites of very mixed sizes. Every number is multiplied by 2^zeros.
 fn any_scene(edit rng: Rng, zeros: Size, middle: Int) -> Scene {
@@ -23,12 +26,12 @@ fn any_scene(edit rng: Rng, zeros: Size, middle: Int) -> Scene {
 test "the sites that are put to the exact test are those within reach, at any scale" {
   var rng = random.new(each(0..4))
   scene = any_scene(edit rng, each(0, 24, 48, 100, 1_500), each(0, 1 << 28))
-  (index, _) = scene.indexed()
+  (index, _) = turns.plan(scene)
   is_done = scene.sites.map(_ => false)
   for site in scene.sites {
     reach = scene.cutoff.add(site.radius)
     nearby =
-      scene.sites_near(site.inside.vector, Reach(reach, scene.largest_radius), index, is_done)
+      sites_near(scene, site.inside.vector, Reach(reach, scene.largest_radius), index, is_done)
     for number, other in scene.sites {
       expect nearby.has(number) == other.is_touching(site.inside.vector, reach)
     }
