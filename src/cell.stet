@@ -141,7 +141,7 @@ fn Slab.steps_in(self, room: Integer) -> Int {
   quotient(room, @volume, :floor).to_int() else panic("so long a reach has too many links")
 }
 
-pub fn Cell.moved(self, point: Hop, steps: [Int; 3]) -> Hop {
+pub inline fn Cell.moved(self, point: Hop, steps: [Int; 3]) -> Hop {
   spec shift = @shift_for(shift_of(steps))
   claim result.shift.value() == point.shift.value().plus(shift)
   claim result.vector.value() == point.vector.value().plus(@edges.travel(shift)) by {

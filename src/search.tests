@@ -27,11 +27,10 @@ test "the sites that are put to the exact test are those within reach, at any sc
   var rng = random.new(each(0..4))
   scene = any_scene(edit rng, each(0, 24, 48, 100, 1_500), each(0, 1 << 28))
   (index, _) = turns.plan(scene)
-  is_done = scene.sites.map(_ => false)
+  search = Search { scene, index, is_done: scene.sites.map(_ => false) }
   for site in scene.sites {
     reach = scene.cutoff.add(site.radius)
-    nearby =
-      sites_near(scene, site.inside.vector, Reach(reach, scene.largest_radius), index, is_done)
+    nearby = search.sites_near(site.inside.vector, Reach(reach, scene.largest_radius))
     for number, other in scene.sites {
       expect nearby.has(number) == other.is_touching(site.inside.vector, reach)
     }

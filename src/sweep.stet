@@ -7,6 +7,9 @@ import ./exact { SpecNumber, SpecVector, shift_of }
 // The first few of 0, 1, -1, 2, -2 and so on, or of their opposites.
 pub type Outward { size: Int, is_up_first: Bool }
 
+// A position in that order.
+type Place = Int where it >= 0
+
 pub spec fn Outward.has(self, count: Int) -> Bool { @place_of(count) < @size }
 
 spec fn Outward.place_of(self, count: Int) -> Int {
@@ -23,8 +26,7 @@ pub fn Outward.covering(low: Int, high: Int) -> Outward {
   Outward { size: 2 * max(-low, high) + Int(-low == high), is_up_first: high > -low }
 }
 
-fn Outward.at(self, place: Int) -> Int {
-  require place >= 0
+fn Outward.at(self, place: Place) -> Int {
   claim every count: SpecNumber { (@place_of(count.value) == place) == (count.value == result) }
 
   distance = place - place / 2
@@ -32,7 +34,7 @@ fn Outward.at(self, place: Int) -> Int {
 }
 
 // `places` says how far it has got in each of the three. They turn like an odometer, a's fastest.
-pub type Sweep { a: Outward, b: Outward, c: Outward, places: (Int, Int, Int) }
+pub type Sweep { a: Outward, b: Outward, c: Outward, places: (Place, Place, Place) }
 
 pub fn Sweep.new(a: Outward, b: Outward, c: Outward) -> Sweep {
   claim every steps: SpecVector {

@@ -6,25 +6,33 @@
 
 part of search
 
-spec fn is_copy(scene: Scene, start: Hop, number: Int) -> Bool {
-  scene.sites.get(number) is some(site)
+spec fn Search.is_copy(self, start: Hop, number: Int) -> Bool {
+  @scene.sites.get(number) is some(site)
     and start.vector.value() == site.inside.vector.value()
-      .plus(scene.cell.edges.travel(start.shift.value().minus(site.inside.shift.value())))
+      .plus(@scene.cell.edges.travel(start.shift.value().minus(site.inside.shift.value())))
+}
+
+// Whether no site that's waiting has more digits in its radius than this one.
+spec fn Search.may_go_next(self, number: Int) -> Bool {
+  every other in 0..@scene.sites.size {
+    @is_done[other] or radius_digits(@scene, other) <= radius_digits(@scene, number)
+  }
 }
 
 // Whether this is the site's own reach, and allows for the radius of each site that's waiting.
-spec fn is_enough(scene: Scene, reach: Reach, number: Int, is_done: [Bool]) -> Bool {
-  scene.sites.get(number) is some(own)
-    and reach.own.value() == scene.cutoff.value() + own.radius.value()
-    and is_done.size == scene.sites.size
-    and every other, site in scene.sites { is_done[other] or site.radius.value() <= reach.widest() }
+spec fn Search.is_enough(self, reach: Reach, number: Int) -> Bool {
+  @scene.sites.get(number) is some(own)
+    and reach.own.value() == @scene.cutoff.value() + own.radius.value()
+    and every other, site in @scene.sites {
+      @is_done[other] or site.radius.value() <= reach.widest()
+    }
 }
 
-spec fn is_due(scene: Scene, link: SpecLink, number: Int, is_done: [Bool]) -> Bool {
-  scene.reaches(link)
+spec fn Search.is_due(self, link: SpecLink, number: Int) -> Bool {
+  @scene.reaches(link)
     and link.from == number
-    and 0 <= link.to < is_done.size
-    and not is_done[link.to]
+    and 0 <= link.to < @is_done.size
+    and not @is_done[link.to]
 }
 
 // The shift that takes a link's first site to the copy from which the link leads into the cell.
@@ -39,13 +47,13 @@ spec fn steps_to_start(scene: Scene, link: SpecLink) -> SpecVector {
   scene.cell.steps_for(shift_to_start(scene, link))
 }
 
-spec fn link_from(scene: Scene, number: Int, start: Hop, other: Int) -> SpecLink {
-  require 0 <= other < scene.sites.size
+spec fn Search.link_from(self, number: Int, start: Hop, other: Int) -> SpecLink {
+  require 0 <= other < @scene.sites.size
 
   SpecLink {
     from: number,
     to: other,
-    shift: scene.sites[other].inside.shift.value().minus(start.shift.value()),
+    shift: @scene.sites[other].inside.shift.value().minus(start.shift.value()),
   }
 }
 
