@@ -5,7 +5,7 @@
 
 pub module
 
-import ./src/angles as cells
+import ./src/cells
 import ./src/directions
 import ./src/displacement
 import ./src/floats { are_finite, is_no_longer }

@@ -14,7 +14,7 @@ pub fn surely_has_too_many(scene: Scene, dimensions: Int, limit: Int) -> Bool {
 // Whether one site surely has too many links to its own copies, which might be too many to count.
 fn has_too_many_copies(scene: Scene, dimensions: Int, limit: Int) -> Bool {
   fewest =
-    scene.cell.fewest_own_links(scene.cutoff.add(scene.largest_radius.mul_int(2)), dimensions)
+    scene.home.fewest_own_links(scene.cutoff.add(scene.largest_radius.mul_int(2)), dimensions)
   fewest.compare(Integer.from_int(limit)) > 0
 }
 

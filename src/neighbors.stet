@@ -1,7 +1,7 @@
 // Finds links among the user's floats, by handing their exact values to search.stet.
 
 import big { Integer }
-import ./cell { Cell }
+import ./home_box { HomeBox }
 import ./exact { Basis, SpecBasis, SpecVector, Vector }
 import ./floats {
   Places, are_finite, basis_of, check_finite, offset_between, places_for, specks, to_units, unit,
@@ -135,9 +135,9 @@ fn scene_in<n>(
   // Those walls are just beyond the longest reach, so no link or turn gets past them.
   longest_reach = reach_in(places, cutoff).add(largest_radius.mul_int(2))
   added = longest_reach.mul_int(2).add_int(1)
-  home = Cell(padded_basis(box, places, added))
+  home = HomeBox(padded_basis(box, places, added))
   sites = List.filled_by(points.size, at => Site(home, point_in(places, points[at]), sizes[at]))
-  Scene { cell: home, sites, cutoff: reach_in(places, cutoff), largest_radius }
+  Scene { home: home, sites, cutoff: reach_in(places, cutoff), largest_radius }
 }
 
 fn reach_in(places: Places, reach: F64) -> Integer {

@@ -1,16 +1,16 @@
 // What a search for links is given, in whole numbers, and which links are within reach there.
 
 import big { Integer }
-import ./cell { Cell }
+import ./home_box { HomeBox }
 import ./exact { SpecVector, Vector }
 import ./hop { Hop }
 import ./links { SpecLink }
 import ./padding { is_own }
 
-// A point's copy that's inside the cell, and its radius.
+// A point's copy that's inside the home box, and its radius.
 pub data Site { inside: Hop, radius: Integer, given: ProofOnly<SpecVector> }
 
-pub fn Site.new(home: Cell, point: Vector, radius: Integer) -> Site {
+pub fn Site.new(home: HomeBox, point: Vector, radius: Integer) -> Site {
   Site { inside: home.copy_inside(point), radius, given: proof_only(point.value()) }
 }
 
@@ -28,14 +28,14 @@ pub fn Site.is_touching(self, center: Vector, radius: Integer) -> Bool {
 }
 
 // Two sites reach as far as the cutoff plus both of their radii.
-pub data Scene { cell: Cell, sites: List<Site>, cutoff: Integer, largest_radius: Integer }
+pub data Scene { home: HomeBox, sites: List<Site>, cutoff: Integer, largest_radius: Integer }
 
 pub spec fn Scene.is_valid(self) -> Bool {
   opaque
   @cutoff.value() >= 0 and every site in @sites {
     0 <= site.radius.value() <= @largest_radius.value()
-      and site.inside.is_copy_of(site.given, @cell.edges)
-      and @cell.holds(site.inside.vector.value())
+      and site.inside.is_copy_of(site.given, @home.edges)
+      and @home.holds(site.inside.vector.value())
   }
 }
 
@@ -44,7 +44,7 @@ pub spec fn Scene.reaches(self, link: SpecLink) -> Bool {
   opaque
   from = @sites.get(link.from) else return false
   to = @sites.get(link.to) else return false
-  way = to.given.minus(from.given).plus(@cell.edges.travel(link.shift))
+  way = to.given.minus(from.given).plus(@home.edges.travel(link.shift))
   way.is_within(@cutoff.value() + from.radius.value() + to.radius.value())
 }
 

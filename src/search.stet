@@ -1,9 +1,9 @@
 // Finds every link among some points, in whole numbers.
 //
-// Each point is brought into one cell, and put in a tree. Then the points take turns. Each copy of
-// a point that's near the cell asks the tree who may be within its reach, and tests them exactly.
+// Each point is brought into the home box, and put in a tree. Then the points take turns. Each copy
+// of a point that's near that box asks the tree who may be within reach, and tests them exactly.
 
-import ./cell
+import ./home_box
 import ./early_refusals { surely_has_too_many }
 import ./exact { SpecVector, Vector }
 import ./hop { Hop }
@@ -92,11 +92,11 @@ fn Search.take_turn<n>(self, number: Size, edit tally: Tally<n>) {
   }
 
   (site, reach) = (@scene.sites[number], turns.reach_of(@scene, number))
-  var sweep = @scene.cell.sweep_within(reach.farthest, site.inside.vector)
+  var sweep = @scene.home.sweep_within(reach.farthest, site.inside.vector)
   prove every link: SpecLink {
     if @is_due(link, number) {
       sweep.will_give(steps_to_start(@scene, link))
-        and @scene.cell.shift_for(steps_to_start(@scene, link)) == shift_to_start(@scene, link)
+        and @scene.home.shift_for(steps_to_start(@scene, link)) == shift_to_start(@scene, link)
     }
   } by {
     due_links_are_near(@scene, link, reach.farthest.value())
@@ -109,12 +109,12 @@ fn Search.take_turn<n>(self, number: Size, edit tally: Tally<n>) {
       }
     }
 
-    start = @scene.cell.moved(site.inside, steps)
+    start = @scene.home.moved(site.inside, steps)
     @look_around(number, start, reach, edit tally)
   }
 }
 
-// Adds those of the links that lead from one copy of the site into the cell.
+// Adds those of the links that lead from one copy of the site into the home box.
 fn Search.look_around<n>(self, number: Size, start: Hop, reach: Reach, edit tally: Tally<n>) {
   proved require @scene.has_dimensions(n), tally.is_sound(@scene)
   proved require @is_copy(start, number), @is_enough(reach, number)

@@ -1,13 +1,13 @@
 import big { Integer }
 import random { Rng }
-import ./cell { Cell }
+import ./home_box { HomeBox }
 import ./exact { Basis }
 import ./scene { Site }
 
 // Sites of very mixed sizes. Every number is multiplied by 2^zeros.
 fn any_scene(edit rng: Rng, zeros: Size, middle: Int) -> Scene {
   (scale, side) = (Integer.from_int(1).shl(zeros), 1 << 30)
-  home = Cell(Basis {
+  home = HomeBox(Basis {
     a: Vector(side, 0, 0).times(scale),
     b: Vector(0, side, 0).times(scale),
     c: Vector(0, 0, side).times(scale),
@@ -19,7 +19,7 @@ fn any_scene(edit rng: Rng, zeros: Size, middle: Int) -> Scene {
   })
 
   cutoff = scale.mul_int(rng.below(3))
-  Scene { cell: home, sites, cutoff, largest_radius: scale.mul_int(31) }
+  Scene { home: home, sites, cutoff, largest_radius: scale.mul_int(31) }
 }
 
 // The exact test is the slow part, so this is what keeps a search's cost in step with its links.

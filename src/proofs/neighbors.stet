@@ -11,8 +11,8 @@ spec fn is_in_units<n>(
   radii: [F64],
   cutoff: F64,
 ) -> Bool {
-  is_padding_of(scene.cell.edges.times(scale), basis_of(box.edges), n)
-    and (n == 3 or scene.cell.edges.c.z > scene.cutoff.value() + 2 * scene.largest_radius.value())
+  is_padding_of(scene.home.edges.times(scale), basis_of(box.edges), n)
+    and (n == 3 or scene.home.edges.c.z > scene.cutoff.value() + 2 * scene.largest_radius.value())
     and scene.cutoff.value() * scale == specks(cutoff)
     and scene.sites.size == points.size
     and radii.size == points.size
@@ -37,7 +37,7 @@ proof fn units_keep_reach<n>(
   claim if scene.reaches(link) { is_own(link.shift, n) }
 
   if 0 <= link.from < points.size and 0 <= link.to < points.size {
-    (from, to, wide) = (scene.sites[link.from], scene.sites[link.to], scene.cell.edges)
+    (from, to, wide) = (scene.sites[link.from], scene.sites[link.to], scene.home.edges)
     way = to.given.minus(from.given).plus(wide.travel(link.shift))
     reach = scene.cutoff.value() + from.radius.value() + to.radius.value()
     offset = offset_between(points[link.from], points[link.to])

@@ -1,15 +1,15 @@
 // Why the search misses no link.
 //
 // A link is due on the turn of whichever of its ends goes first. It leads from some copy of that
-// site to the other's copy in the cell. So the first is among the copies that are counted, and the
-// second is among the balls that the tree is asked for.
+// site to the other's copy in the home box. So the first is among the copies that are counted, and
+// the second is among the balls that the tree is asked for.
 
 part of search
 
 spec fn Search.is_copy(self, start: Hop, number: Int) -> Bool {
   @scene.sites.get(number) is some(site)
     and start.vector.value() == site.inside.vector.value()
-      .plus(@scene.cell.edges.travel(start.shift.value().minus(site.inside.shift.value())))
+      .plus(@scene.home.edges.travel(start.shift.value().minus(site.inside.shift.value())))
 }
 
 // Whether no site that's waiting has more digits in its radius than this one.
@@ -35,7 +35,7 @@ spec fn Search.is_due(self, link: SpecLink, number: Int) -> Bool {
     and not @is_done[link.to]
 }
 
-// The shift that takes a link's first site to the copy from which the link leads into the cell.
+// The shift that takes a link's first site to the copy from which it leads into the home box.
 spec fn shift_to_start(scene: Scene, link: SpecLink) -> SpecVector {
   from = scene.sites.get(link.from) else return link.shift
   to = scene.sites.get(link.to) else return link.shift
@@ -44,7 +44,7 @@ spec fn shift_to_start(scene: Scene, link: SpecLink) -> SpecVector {
 
 spec fn steps_to_start(scene: Scene, link: SpecLink) -> SpecVector {
   opaque
-  scene.cell.steps_for(shift_to_start(scene, link))
+  scene.home.steps_for(shift_to_start(scene, link))
 }
 
 spec fn Search.link_from(self, number: Int, start: Hop, other: Int) -> SpecLink {
@@ -64,11 +64,11 @@ proof fn copies_are_as_far_as_links(scene: Scene, link: SpecLink, start: SpecVec
   spec to = scene.sites[link.to]
   spec reach = scene.cutoff.value() + from.radius.value() + to.radius.value()
   claim if start
-      == from.inside.vector.value().plus(scene.cell.edges.travel(shift_to_start(scene, link))) {
+      == from.inside.vector.value().plus(scene.home.edges.travel(shift_to_start(scene, link))) {
     scene.reaches(link) == to.inside.vector.value().minus(start).is_within(reach)
   }
 
-  edges = scene.cell.edges
+  edges = scene.home.edges
   prove from.inside.vector.value() == from.given.plus(edges.travel(from.inside.shift.value()))
   prove to.inside.vector.value() == to.given.plus(edges.travel(to.inside.shift.value()))
   prove edges.travel(shift_to_start(scene, link))
@@ -84,14 +84,14 @@ proof fn due_links_are_near(scene: Scene, link: SpecLink, reach: Int) {
 
   require scene.cutoff.value() + from.radius.value() + scene.sites[link.to].radius.value() <= reach
 
-  claim scene.cell.is_near(reach, from.inside.vector.value(), steps_to_start(scene, link))
-  claim scene.cell.shift_for(steps_to_start(scene, link)) == shift_to_start(scene, link)
+  claim scene.home.is_near(reach, from.inside.vector.value(), steps_to_start(scene, link))
+  claim scene.home.shift_for(steps_to_start(scene, link)) == shift_to_start(scene, link)
 
   to = scene.sites[link.to]
-  start = from.inside.vector.value().plus(scene.cell.edges.travel(shift_to_start(scene, link)))
+  start = from.inside.vector.value().plus(scene.home.edges.travel(shift_to_start(scene, link)))
   copies_are_as_far_as_links(scene, link, start)
-  cell.reaching_copies_are_near(
-    scene.cell,
+  home_box.reaching_copies_are_near(
+    scene.home,
     reach,
     from.inside.vector.value(),
     shift_to_start(scene, link),

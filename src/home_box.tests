@@ -5,14 +5,14 @@ fn sheared() -> Basis {
 
 test "a point is brought inside by whole shifts of the given edges" {
   point = Vector(4_001, -5_998, 17)
-  inside = Cell(sheared()).copy_inside(point)
+  inside = HomeBox(sheared()).copy_inside(point)
   expect inside.vector == Vector(1, 2, -3)
   expect point.plus(sheared().travel(inside.shift)) == inside.vector
 }
 
 test "a point on a wall stays where it is" {
   point = Vector(each(-2, 2), each(-3, 3), each(-5, 5))
-  expect Cell(sheared()).copy_inside(point).vector == point
+  expect HomeBox(sheared()).copy_inside(point).vector == point
 }
 
 fn all_steps(take sweep: Sweep) -> List<[Int; 3]> {
@@ -22,17 +22,17 @@ fn all_steps(take sweep: Sweep) -> List<[Int; 3]> {
 }
 
 test "a copy that only just reaches a wall is counted, and the nearest come first" {
-  cell = Cell(sheared())
-  point = cell.copy_inside(Vector(1, 0, 0))
-  all = all_steps(cell.sweep_within(Integer.from_int(5), point.vector))
+  home = HomeBox(sheared())
+  point = home.copy_inside(Vector(1, 0, 0))
+  all = all_steps(home.sweep_within(Integer.from_int(5), point.vector))
   row = all[..4].map(steps => steps[0])
   expect row.map(count => count.abs()) == [0, 1, 1, 2]
-  expect cell.moved(point, all[3]).vector == Vector(-7, 0, 0)
+  expect home.moved(point, all[3]).vector == Vector(-7, 0, 0)
   expect all == [0, -1, 1].flat_map(c => [0, -1, 1].flat_map(b => row.map(a => [a, b, c])))
 
-  fewer = all_steps(cell.sweep_within(Integer.from_int(4), point.vector))
+  fewer = all_steps(home.sweep_within(Integer.from_int(4), point.vector))
   expect fewer.size == 9 and fewer.all(steps => steps[2] == 0)
 }
 
-expect Cell(sheared()).fewest_own_links(Integer.from_int(11), 3).is_zero()
-expect Cell(sheared()).fewest_own_links(Integer.from_int(30), 3).to_int() == (5 * 3 * 3 - 1) / 2
+expect HomeBox(sheared()).fewest_own_links(Integer.from_int(11), 3).is_zero()
+expect HomeBox(sheared()).fewest_own_links(Integer.from_int(30), 3).to_int() == (5 * 3 * 3 - 1) / 2

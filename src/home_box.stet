@@ -1,5 +1,5 @@
-// The box that short edges enclose, centered on the origin. Every point has a copy inside it, and
-// only a few that are near it, however slanted the user's edges are.
+// A search for links works in the *home box*, which the short edges enclose around the origin.
+// Every point has a copy inside it, and only a few near it, however slanted the user's edges are.
 
 import big { Integer }
 import ./exact { Basis, SpecBasis, SpecNumber, SpecVector, Vector, shift_of }
@@ -14,23 +14,23 @@ type Slab { edge: Hop, normal: Vector, normal_length: Integer, volume: Integer }
   claim @normal.value().is_within(@normal_length.value())
 
 // The shortest edge is a's.
-pub type Cell { a: Slab, b: Slab, c: Slab, pub readonly edges: ProofOnly<SpecBasis> }
+pub type HomeBox { a: Slab, b: Slab, c: Slab, pub readonly edges: ProofOnly<SpecBasis> }
   claim Frame { a: @a.edge, b: @b.edge, c: @c.edge }.is_equivalent_to(@edges)
   claim @a.lies_along(@b.edge, @c.edge)
     and @b.lies_along(@c.edge, @a.edge)
     and @c.lies_along(@a.edge, @b.edge)
 
-spec fn Cell.frame(self) -> Frame { Frame { a: @a.edge, b: @b.edge, c: @c.edge } }
+spec fn HomeBox.frame(self) -> Frame { Frame { a: @a.edge, b: @b.edge, c: @c.edge } }
 
-// The shift along the user's edges that these steps along the cell's make, and the reverse.
-pub spec fn Cell.shift_for(self, steps: SpecVector) -> SpecVector {
+// The shift along the user's edges that these steps along the home box's make, and the reverse.
+pub spec fn HomeBox.shift_for(self, steps: SpecVector) -> SpecVector {
   opaque
   @frame().shifts().travel(steps)
 }
 
-pub spec fn Cell.steps_for(self, shift: SpecVector) -> SpecVector { @frame().counts_for(shift) }
+pub spec fn HomeBox.steps_for(self, shift: SpecVector) -> SpecVector { @frame().counts_for(shift) }
 
-pub spec fn Cell.holds(self, point: SpecVector) -> Bool {
+pub spec fn HomeBox.holds(self, point: SpecVector) -> Bool {
   opaque
   @a.holds(point) and @b.holds(point) and @c.holds(point)
 }
@@ -45,11 +45,11 @@ spec fn Slab.lies_along(self, first: Hop, second: Hop) -> Bool {
   @height(first.vector.value()) == 0 and @height(second.vector.value()) == 0
 }
 
-pub fn Cell.new(edges: Basis) -> Cell {
+pub fn HomeBox.new(edges: Basis) -> HomeBox {
   claim result.edges == edges.value()
 
   Frame { a, b, c } = frame.shorten(edges)
-  Cell { a: Slab(a, b, c), b: Slab(b, c, a), c: Slab(c, a, b), edges: proof_only(edges.value()) }
+  HomeBox { a: Slab(a, b, c), b: Slab(b, c, a), c: Slab(c, a, b), edges: proof_only(edges.value()) }
 }
 
 fn Slab.new(edge: Hop, first: Hop, second: Hop) -> Slab {
@@ -62,7 +62,7 @@ fn Slab.new(edge: Hop, first: Hop, second: Hop) -> Slab {
 
 // Returns a copy of the point that's inside. A point that's already there stays, so a droplet at
 // the origin of a vast box keeps its small coordinates.
-pub fn Cell.copy_inside(self, point: Vector) -> Hop {
+pub fn HomeBox.copy_inside(self, point: Vector) -> Hop {
   claim result.is_copy_of(point.value(), @edges) and @holds(result.vector.value())
 
   var inside = Hop { vector: point, shift: Vector(0, 0, 0) }
@@ -93,7 +93,7 @@ fn Slab.bring_in(self, edit point: Hop) {
 }
 
 // Whether these steps leave a point within reach of each of the three slabs.
-pub spec fn Cell.is_near(self, reach: Int, point: SpecVector, steps: SpecVector) -> Bool {
+pub spec fn HomeBox.is_near(self, reach: Int, point: SpecVector, steps: SpecVector) -> Bool {
   opaque
   @a.is_near(reach, point, steps.x)
     and @b.is_near(reach, point, steps.y)
@@ -105,8 +105,8 @@ spec fn Slab.is_near(self, reach: Int, point: SpecVector, steps: Int) -> Bool {
   -limit <= @height(point) + steps * @volume.value() <= limit
 }
 
-// The steps along each edge that may leave a point within reach of the cell.
-pub fn Cell.sweep_within(self, reach: Integer, point: Vector) -> Sweep {
+// The steps along each edge that may leave a point within reach of the home box.
+pub fn HomeBox.sweep_within(self, reach: Integer, point: Vector) -> Sweep {
   claim every steps: SpecVector {
     if @is_near(reach.value(), point.value(), steps) { result.will_give(steps) }
   }
@@ -141,7 +141,7 @@ fn Slab.steps_in(self, room: Integer) -> Int {
   quotient(room, @volume, :floor).to_int() else panic("so long a reach has too many links")
 }
 
-pub inline fn Cell.moved(self, point: Hop, steps: [Int; 3]) -> Hop {
+pub inline fn HomeBox.moved(self, point: Hop, steps: [Int; 3]) -> Hop {
   spec shift = @shift_for(shift_of(steps))
   claim result.shift.value() == point.shift.value().plus(shift)
   claim result.vector.value() == point.vector.value().plus(@edges.travel(shift)) by {
@@ -157,7 +157,7 @@ fn Slab.moved(self, take point: Hop, count: Int) -> Hop {
 
 // A point has at least this many links to its own copies. They're those that go no more than an
 // equal share of the reach along each of the box's edges.
-pub fn Cell.fewest_own_links(self, reach: Integer, dimensions: Int) -> Integer {
+pub fn HomeBox.fewest_own_links(self, reach: Integer, dimensions: Int) -> Integer {
   var copies = Integer.from_int(1)
   for edge in [@a.edge, @b.edge, @c.edge] {
     steps = quotient(reach, edge.vector.length_rounded_up().mul_int(dimensions), :floor)
@@ -200,28 +200,28 @@ proof fn heights_add(slab: Slab, point: SpecVector, edges: SpecBasis, steps: Spe
       + steps.z * slab.height(edges.c)
 }
 
-// A copy that reaches a point in the cell is one of those that are counted.
+// A copy that reaches a point in the home box is one of those that are counted.
 pub proof fn reaching_copies_are_near(
-  cell: Cell,
+  home: HomeBox,
   reach: Int,
   point: SpecVector,
   shift: SpecVector,
   target: SpecVector,
 ) {
-  require cell.holds(target), target.minus(point.plus(cell.edges.travel(shift))).is_within(reach)
-  claim cell.is_near(reach, point, cell.steps_for(shift))
-  claim cell.shift_for(cell.steps_for(shift)) == shift by {
-    exact.travel_undoes_solve(cell.frame().shifts(), shift.times(cell.frame().shifts().volume()))
+  require home.holds(target), target.minus(point.plus(home.edges.travel(shift))).is_within(reach)
+  claim home.is_near(reach, point, home.steps_for(shift))
+  claim home.shift_for(home.steps_for(shift)) == shift by {
+    exact.travel_undoes_solve(home.frame().shifts(), shift.times(home.frame().shifts().volume()))
   }
 
-  (short, steps) = (cell.frame().edges(), cell.steps_for(shift))
-  frame.no_copy_is_lost(cell.frame(), cell.edges, shift)
-  heights_add(cell.a, point, short, steps)
-  heights_add(cell.b, point, short, steps)
-  heights_add(cell.c, point, short, steps)
+  (short, steps) = (home.frame().edges(), home.steps_for(shift))
+  frame.no_copy_is_lost(home.frame(), home.edges, shift)
+  heights_add(home.a, point, short, steps)
+  heights_add(home.b, point, short, steps)
+  heights_add(home.c, point, short, steps)
 
   moved = point.plus(short.travel(steps))
-  slab_is_near(cell.a, reach, point, steps.x, moved, target)
-  slab_is_near(cell.b, reach, point, steps.y, moved, target)
-  slab_is_near(cell.c, reach, point, steps.z, moved, target)
+  slab_is_near(home.a, reach, point, steps.x, moved, target)
+  slab_is_near(home.b, reach, point, steps.y, moved, target)
+  slab_is_near(home.c, reach, point, steps.z, moved, target)
 }
