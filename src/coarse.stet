@@ -10,7 +10,7 @@ part proofs/coarse
 const kept_digits = 52
 const keys_per_doubling = 1 << (kept_digits - 1)
 
-pub spec fn key(number: Int) -> Int {
+pub spec fn spec_key(number: Int) -> Int {
   opaque
   if number < 0 { -size_key(-number) } else { size_key(number) }
 }
@@ -22,7 +22,7 @@ spec fn size_key(size: Int) -> Int {
 spec fn excess(size: Int) -> Int { max(bit_size(size) - kept_digits, 0) }
 
 pub fn key_of(number: Integer) -> Int {
-  claim result == key(number.value())
+  claim result == spec_key(number.value())
 
   if number.negative { -key_of_size(number) } else { key_of_size(number) }
 }
@@ -44,40 +44,48 @@ fn key_of_size(number: Integer) -> Int {
   dropped * keys_per_doubling + leading
 }
 
-// About how far apart two keys' numbers are. That may be beyond a float, so this is its logarithm.
-pub fn log2_distance(low: Int, high: Int) -> F64 {
-  halvings = max(dropped_from(low), dropped_from(high))
-  (scaled(high, halvings) - scaled(low, halvings)).log2() + F64(halvings)
+// How many of its number's digits a key leaves out.
+pub fn dropped_count(key: Int) -> Int { max((key.abs() >> (kept_digits - 1)) - 1, 0) }
+
+// Takes a key apart into its leading digits, without their sign, and its count of the rest.
+inline fn split(key: Int) -> (Int, Int) {
+  (size, dropped) = (key.abs(), dropped_count(key))
+  (size - dropped * keys_per_doubling, dropped)
 }
 
-fn scaled(packed: Int, halvings: Int) -> F64 {
-  dropped = dropped_from(packed)
-  F64(packed - packed.sign() * dropped * keys_per_doubling).ldexp(dropped - halvings)
+// About how far apart two keys' numbers are. That may be beyond a float, so this is its logarithm.
+pub fn log2_distance(low_key: Int, high_key: Int) -> F64 {
+  halvings = max(dropped_count(low_key), dropped_count(high_key))
+  (float_value(high_key, halvings) - float_value(low_key, halvings)).log2() + F64(halvings)
+}
+
+// A key's number as a float, in units of 2^halvings.
+fn float_value(key: Int, halvings: Int) -> F64 {
+  (leading, dropped) = split(key)
+  F64(key.sign() * leading).ldexp(dropped - halvings)
 }
 
 // A key's number, in units of 2^halvings, which can't be finer than the key is. It's off by at most
 // `slack(halvings)` of them.
-pub inline fn rough_value(packed: Int, halvings: Size) -> Int {
-  claim is_rough_value(result, packed, halvings)
+pub inline fn rough_value(key: Int, halvings: Size) -> Int {
+  claim is_rough_value(result, key, halvings)
 
-  (size, dropped) = (packed.abs(), dropped_from(packed))
-  (leading, extra) = (size - dropped * keys_per_doubling, Size(halvings - dropped))
+  (leading, dropped) = split(key)
+  extra = Size(halvings - dropped)
   rough = leading >> min(extra, kept_digits)
   prove rough == leading / power(2, extra) by {
     big.power_of_two_is_monotonic(min(extra, kept_digits), extra)
   }
 
   proof leading_digits_are_rough(leading, dropped, halvings)
-  if packed < 0 { -rough } else { rough }
+  if key < 0 { -rough } else { rough }
 }
 
 pub fn slack(halvings: Size) -> Int { min(halvings, 1) }
 
-pub fn dropped_from(packed: Int) -> Int { max((packed.abs() >> (kept_digits - 1)) - 1, 0) }
-
 pub proof fn keys_keep_order(low: Int, high: Int) {
   require low <= high
-  claim key(low) <= key(high)
+  claim spec_key(low) <= spec_key(high)
 
   if low >= 0 { size_keys_keep_order(low, high) }
   if high < 0 { size_keys_keep_order(-high, -low) }

@@ -14,7 +14,7 @@ test "keys tell how far apart their numbers are, at any size" {
 test "a key's rough value is its number with the last digits dropped, at any size" {
   zeros: Size = each(0, 1, 60, 63, 64, 75, 76, 2_200)
   leading = each(1, -1) * each(1 << 51, (1 << 52) - 1)
-  packed = key_of(Integer.from_int(leading).shl(zeros))
-  expect rough_value(packed, zeros) == leading and rough_value(packed, zeros + 3) == leading / 8
-  expect rough_value(packed, zeros + each(52, 64, 500)) == 0
+  key = key_of(Integer.from_int(leading).shl(zeros))
+  expect rough_value(key, zeros) == leading and rough_value(key, zeros + 3) == leading / 8
+  expect rough_value(key, zeros + each(52, 64, 500)) == 0
 }

@@ -2,7 +2,7 @@
 // single ball, it says yes wrongly only if the two are within about 15 digits of touching.
 
 import big { Integer, power }
-import ./coarse { is_rough_value, key, key_of, rough_value, slack }
+import ./coarse { is_rough_value, key_of, rough_value, slack, spec_key }
 import ./exact { SpecVector, Vector }
 
 part proofs/probe
@@ -10,26 +10,27 @@ part proofs/probe
 pub spec data Ball { center: SpecVector, radius: Int }
 
 // An upright box around some balls' centers, and the largest of their radii, all as keys.
-pub data Bounds { low: [Int; 3], high: [Int; 3], radius: Int }
+pub data Bounds { low_keys: [Int; 3], high_keys: [Int; 3], radius_key: Int }
 
 pub spec fn Bounds.holds(self, ball: Ball) -> Bool {
-  key(ball.radius) <= @radius
-    and every axis in 0..3 { @low[axis] <= key(along(axis, ball.center)) <= @high[axis] }
+  spec_key(ball.radius) <= @radius_key and every axis in 0..3 {
+    @low_keys[axis] <= spec_key(along(axis, ball.center)) <= @high_keys[axis]
+  }
 }
 
 pub spec fn Bounds.contains(self, other: Bounds) -> Bool {
-  other.radius <= @radius and every axis in 0..3 {
-    @low[axis] <= other.low[axis] and other.high[axis] <= @high[axis]
+  other.radius_key <= @radius_key and every axis in 0..3 {
+    @low_keys[axis] <= other.low_keys[axis] and other.high_keys[axis] <= @high_keys[axis]
   }
 }
 
 pub fn Bounds.union(self, other: Bounds) -> Bounds {
   claim result.contains(self) and result.contains(other)
 
-  var both = Bounds { ..self, radius: max(@radius, other.radius) }
+  var both = Bounds { ..self, radius_key: max(@radius_key, other.radius_key) }
   for axis in 0..3 {
-    both.low[axis] = min(@low[axis], other.low[axis])
-    both.high[axis] = max(@high[axis], other.high[axis])
+    both.low_keys[axis] = min(@low_keys[axis], other.low_keys[axis])
+    both.high_keys[axis] = max(@high_keys[axis], other.high_keys[axis])
   }
 
   both
@@ -37,16 +38,16 @@ pub fn Bounds.union(self, other: Bounds) -> Bounds {
 
 // Boxes that only touch overlap too.
 fn Bounds.overlaps(self, other: Bounds) -> Bool {
-  (@low[0] <= other.high[0])
-    & (other.low[0] <= @high[0])
-    & (@low[1] <= other.high[1])
-    & (other.low[1] <= @high[1])
-    & (@low[2] <= other.high[2])
-    & (other.low[2] <= @high[2])
+  (@low_keys[0] <= other.high_keys[0])
+    & (other.low_keys[0] <= @high_keys[0])
+    & (@low_keys[1] <= other.high_keys[1])
+    & (other.low_keys[1] <= @high_keys[1])
+    & (@low_keys[2] <= other.high_keys[2])
+    & (other.low_keys[2] <= @high_keys[2])
 }
 
 pub fn keys_of(point: Vector) -> [Int; 3] {
-  claim every axis in 0..3 { result[axis] == key(along(axis, point.value())) }
+  claim every axis in 0..3 { result[axis] == spec_key(along(axis, point.value())) }
 
   [key_of(point.x), key_of(point.y), key_of(point.z)]
 }
@@ -59,7 +60,7 @@ pub type Reach {
   own_key: Int,
   widest_key: Int,
 }
-  claim @own_key == key(@own.value()) and @widest_key == key(@widest())
+  claim @own_key == spec_key(@own.value()) and @widest_key == spec_key(@widest())
 
 pub spec fn Reach.widest(self) -> Int { @farthest.value() - @own.value() }
 
@@ -82,21 +83,20 @@ pub spec fn Wanted.has(self, other: Ball) -> Bool {
     and other.center.minus(@ball.center).is_within(@ball.radius + other.radius)
 }
 
-// `center` is in keys. The rough values count units of 2^halvings, which are as fine as the
-// region's coarsest key.
+// The rough values count units of 2^halvings, which are as fine as the region's coarsest key.
 pub type Probe {
   region: Bounds,
-  center: [Int; 3],
+  center_keys: [Int; 3],
   halvings: Size,
   rough_center: [Int; 3],
   rough_radius: Int,
   pub readonly wanted: ProofOnly<Wanted>,
 }
   claim is_around(@region, @wanted)
-  claim is_rough_value(@rough_radius, key(@wanted.ball.radius), @halvings)
+  claim is_rough_value(@rough_radius, spec_key(@wanted.ball.radius), @halvings)
   claim every axis in 0..3 {
-    @center[axis] == key(along(axis, @wanted.ball.center))
-      and is_rough_value(@rough_center[axis], @center[axis], @halvings)
+    @center_keys[axis] == spec_key(along(axis, @wanted.ball.center))
+      and is_rough_value(@rough_center[axis], @center_keys[axis], @halvings)
   }
 
 pub fn Probe.new(point: Vector, reach: Reach) -> Probe {
@@ -104,27 +104,27 @@ pub fn Probe.new(point: Vector, reach: Reach) -> Probe {
 
   (Vector { x, y, z }, far) = (point, reach.farthest)
   region = Bounds {
-    low: [key_of(x.sub(far)), key_of(y.sub(far)), key_of(z.sub(far))],
-    high: [key_of(x.add(far)), key_of(y.add(far)), key_of(z.add(far))],
-    radius: reach.widest_key,
+    low_keys: [key_of(x.sub(far)), key_of(y.sub(far)), key_of(z.sub(far))],
+    high_keys: [key_of(x.add(far)), key_of(y.add(far)), key_of(z.add(far))],
+    radius_key: reach.widest_key,
   }
 
-  var largest = 0
+  var largest_key = 0
   for axis in 0..3 {
-    largest = max(largest, max(-region.low[axis], region.high[axis]))
+    largest_key = max(largest_key, max(-region.low_keys[axis], region.high_keys[axis]))
   }
 
-  (center, halvings) = (keys_of(point), coarse.dropped_from(largest))
+  (center_keys, halvings) = (keys_of(point), coarse.dropped_count(largest_key))
   rough_center = [
-    rough_value(center[0], halvings),
-    rough_value(center[1], halvings),
-    rough_value(center[2], halvings),
+    rough_value(center_keys[0], halvings),
+    rough_value(center_keys[1], halvings),
+    rough_value(center_keys[2], halvings),
   ]
 
   rough_radius = rough_value(reach.own_key, halvings)
   Probe {
     region,
-    center,
+    center_keys,
     halvings,
     rough_center,
     rough_radius,
@@ -152,7 +152,7 @@ fn Probe.may_reach(self, bounds: Bounds) -> Bool {
 
   (x, y, z) = (i128(@gap(0, bounds)), i128(@gap(1, bounds)), i128(@gap(2, bounds)))
   if x + y + z == 0 { return true }
-  widest_key = min(bounds.radius, @region.radius)
+  widest_key = min(bounds.radius_key, @region.radius_key)
   widest = rough_value(widest_key, @halvings)
   reach = i128(@rough_radius + widest + 2 * slack(@halvings))
 
@@ -163,7 +163,12 @@ fn Probe.may_reach(self, bounds: Bounds) -> Bool {
     if @wanted.has(ball) and bounds.holds(ball) and @region.holds(ball) {
       // Neither radius is more than its rough value and the slack.
       coarse.is_at_most(ball.radius, widest, widest_key, @halvings)
-      coarse.is_at_most(@wanted.ball.radius, @rough_radius, key(@wanted.ball.radius), @halvings)
+      coarse.is_at_most(
+        @wanted.ball.radius,
+        @rough_radius,
+        spec_key(@wanted.ball.radius),
+        @halvings,
+      )
       gaps_are_within(gaps, reach, power(2, @halvings), @wanted, ball)
     }
   }
@@ -182,9 +187,9 @@ inline fn Probe.gap(self, axis: Int, bounds: Bounds) -> Int {
     }
   }
 
-  nearest = min(max(@center[axis], bounds.low[axis]), bounds.high[axis])
-  if nearest == @center[axis] { return 0 }
-  rough = rough_value(nearest, @halvings)
+  nearest_key = min(max(@center_keys[axis], bounds.low_keys[axis]), bounds.high_keys[axis])
+  if nearest_key == @center_keys[axis] { return 0 }
+  rough = rough_value(nearest_key, @halvings)
   apart = max((rough - @rough_center[axis]).abs() - 2 * slack(@halvings), 0)
 
   spec from = along(axis, @wanted.ball.center)
@@ -198,7 +203,7 @@ inline fn Probe.gap(self, axis: Int, bounds: Bounds) -> Int {
         from,
         @rough_center[axis],
         along(axis, ball.center),
-        nearest,
+        nearest_key,
         rough,
         @halvings,
       )

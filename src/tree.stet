@@ -1,5 +1,5 @@
 // Finds which of many balls touch another, by halving them again and again. Empty space costs it
-// nothing. Every coordinate and radius here is a key from coarse.stet.
+// nothing. It knows each center and radius only by its keys, from coarse.stet.
 
 import sorted
 import ./coarse
@@ -7,9 +7,11 @@ import ./probe { Ball, Bounds, Probe }
 
 const leaf_size = 16
 
-pub data Item { number: Size, center: [Int; 3], radius: Int }
+pub data Item { number: Size, center_keys: [Int; 3], radius_key: Int }
 
-pub fn Item.bounds(self) -> Bounds { Bounds { low: @center, high: @center, radius: @radius } }
+pub fn Item.bounds(self) -> Bounds {
+  Bounds { low_keys: @center_keys, high_keys: @center_keys, radius_key: @radius_key }
+}
 
 pub type Tree { bounds: Bounds, contents: Contents }
   claim every item in @contents.items() { @bounds.contains(item.bounds()) }
@@ -49,14 +51,14 @@ fn put_lowest_first(edit items: [Item], count: Int) {
   claim is_permutation(items, old items)
 
   axis = widest_axis(items)
-  var heights = items.map(item => item.center[axis])
-  sorted.select_nth(edit heights, count, (a, b) => a < b)
+  var keys = items.map(item => item.center_keys[axis])
+  sorted.select_nth(edit keys, count, (a, b) => a < b)
 
   // Those that tie with the divider go between the lower ones and the higher.
   var placed = 0
-  for most in [heights[count] - 1, heights[count]] {
+  for most in [keys[count] - 1, keys[count]] {
     for at in placed..items.size {
-      if items[at].center[axis] > most { continue }
+      if items[at].center_keys[axis] > most { continue }
       items.swap(placed, at)
       placed += 1
     }
@@ -68,7 +70,7 @@ fn widest_axis(items: [Item]) -> Int {
   var all = items[0].bounds()
   for item in items { all = all.union(item.bounds()) }
 
-  [0, 1, 2].max_by(axis => coarse.log2_distance(all.low[axis], all.high[axis]))
+  [0, 1, 2].max_by(axis => coarse.log2_distance(all.low_keys[axis], all.high_keys[axis]))
     else panic("there are three axes")
 }
 

@@ -5,14 +5,14 @@ import ./probe { Reach }
 
 // Numbers this small are their own keys.
 fn any_item(edit rng: Rng, number: Size, spread: Int) -> Item {
-  var center = [0; 3]
-  for edit x in center { x = rng.between(-spread, spread) }
-  Item { number, center, radius: rng.below(20) >> rng.below(6) }
+  var center_keys = [0; 3]
+  for edit x in center_keys { x = rng.between(-spread, spread) }
+  Item { number, center_keys, radius_key: rng.below(20) >> rng.below(6) }
 }
 
 fn are_touching(first: Item, second: Item) -> Bool {
-  squared = [0, 1, 2].sum(axis => (first.center[axis] - second.center[axis]).pow(2))
-  squared <= (first.radius + second.radius).pow(2)
+  squared = [0, 1, 2].sum(axis => (first.center_keys[axis] - second.center_keys[axis]).pow(2))
+  squared <= (first.radius_key + second.radius_key).pow(2)
 }
 
 test "a tree gives each waiting item that touches a ball once, and no other" {
@@ -25,8 +25,8 @@ test "a tree gives each waiting item that touches a ball once, and no other" {
     (ball, is_done) = (any_item(edit rng, 0, spread), items.map(_ => rng.chance(0.25)))
     touching = items.filter(item => not is_done[item.number] and are_touching(item, ball))
 
-    [x, y, z] = ball.center
-    reach = Reach(Integer.from_int(ball.radius), Integer.from_int(19))
+    [x, y, z] = ball.center_keys
+    reach = Reach(Integer.from_int(ball.radius_key), Integer.from_int(19))
     var numbers = List<Size>()
     tree.collect(Probe(Vector(x, y, z), reach), is_done, edit numbers)
     expect numbers.sorted() == touching.map(item => item.number).sorted()

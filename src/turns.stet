@@ -41,7 +41,7 @@ pub fn plan(scene: Scene) -> (Tree, List<Size>) {
 
   var items = List.filled_by(scene.sites.size, number => {
     Site { inside, radius, given: _ } = scene.sites[number]
-    Item { number, center: keys_of(inside.vector), radius: key_of(radius) }
+    Item { number, center_keys: keys_of(inside.vector), radius_key: key_of(radius) }
   })
 
   index = Tree.of(edit items)

@@ -9,9 +9,9 @@ spec fn along(axis: Int, point: SpecVector) -> Int {
 spec fn is_around(region: Bounds, wanted: Wanted) -> Bool {
   opaque
   far = wanted.ball.radius + wanted.widest
-  region.radius == key(wanted.widest) and every axis in 0..3 {
-    region.low[axis] == key(along(axis, wanted.ball.center) - far)
-      and region.high[axis] == key(along(axis, wanted.ball.center) + far)
+  region.radius_key == spec_key(wanted.widest) and every axis in 0..3 {
+    region.low_keys[axis] == spec_key(along(axis, wanted.ball.center) - far)
+      and region.high_keys[axis] == spec_key(along(axis, wanted.ball.center) + far)
   }
 }
 
@@ -23,7 +23,7 @@ proof fn wanted_balls_are_held(region: Bounds, wanted: Wanted, ball: Ball) {
   exact.coordinates_are_within_length(ball.center.minus(from), wanted.ball.radius + ball.radius)
   coarse.keys_keep_order(ball.radius, wanted.widest)
   prove every axis in 0..3 {
-    region.low[axis] <= key(along(axis, ball.center)) <= region.high[axis]
+    region.low_keys[axis] <= spec_key(along(axis, ball.center)) <= region.high_keys[axis]
   } by {
     coarse.keys_keep_order(along(axis, from) - far, along(axis, ball.center))
     coarse.keys_keep_order(along(axis, ball.center), along(axis, from) + far)
@@ -34,16 +34,18 @@ proof fn keys_between_are_nearer(
   from: Int,
   rough_from: Int,
   to: Int,
-  between: Int,
+  between_key: Int,
   rough: Int,
   halvings: Size,
 ) {
-  require is_rough_value(rough_from, key(from), halvings), is_rough_value(rough, between, halvings)
-  require key(from) <= between <= key(to) or key(to) <= between <= key(from)
+  require is_rough_value(rough_from, spec_key(from), halvings),
+    is_rough_value(rough, between_key, halvings)
+  require spec_key(from) <= between_key <= spec_key(to)
+    or spec_key(to) <= between_key <= spec_key(from)
   claim max((rough - rough_from).abs() - 2 * slack(halvings), 0) * power(2, halvings)
     <= (to - from).abs()
 
-  coarse.is_at_most(from, rough_from, key(from), halvings)
+  coarse.is_at_most(from, rough_from, spec_key(from), halvings)
 }
 
 proof fn gaps_are_within(gaps: SpecVector, reach: Int, unit: Int, wanted: Wanted, ball: Ball) {
