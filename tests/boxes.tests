@@ -1,6 +1,7 @@
 import math { pi }
 import skewbox { Displacement, PeriodicBox }
-import ./model { Model, Recipe, Small, floats, squared, volume }
+import ./model { Model, Recipe, Small, squared, volume }
+import ./vectors { as_floats, moved }
 
 test "flat boxes are refused" {
   expect PeriodicBox([[0.0]]) fails :flat
@@ -63,8 +64,8 @@ test "a short edge whose shift doesn't fit in an Int is refused" {
 test "short edges are equivalent to the given ones, and none could be shorter" (recipe: Recipe) {
   plain = recipe.model()
   short = (plain.box() else return).short_edges()
-  vectors = short.map(edge => plain.copy_of([0; 3], edge.shift))
-  expect short.map(edge => edge.vector) == vectors.map(vector => floats(vector))
+  vectors = short.map(edge => moved([0; 3], edge.shift, plain.edges))
+  expect short.map(edge => edge.vector) == vectors.map(vector => as_floats(vector))
   expect volume(short[0].shift, short[1].shift, short[2].shift).abs() == 1
 
   // Anything shorter than an edge lies in the point, line or plane of those before it.
@@ -85,7 +86,7 @@ test "the same is true in a plane" (a: [Small; 2], b: [Small; 2], slant: i16) {
   edges = [[F64(first[0]), F64(first[1])], [F64(second[0]), F64(second[1])]]
   short = PeriodicBox(edges).short_edges()
   shifts = short.map(edge => [edge.shift[0], edge.shift[1], 0])
-  vectors = shifts.map(shift => plain.copy_of([0; 3], shift))
+  vectors = shifts.map(shift => moved([0; 3], shift, plain.edges))
   expect short.map(edge => edge.vector) == vectors.map(v => [F64(v[0]), F64(v[1])])
   expect short.size == 2 and volume(shifts[0], shifts[1], [0, 0, 1]).abs() == 1
   expect plain.copies_within([0; 3], squared(vectors[0])) == [[0, 0, 0]]

@@ -1,7 +1,8 @@
 // Tracks that are given more than one box.
 
 import skewbox { Image, PeriodicBox, Tracker }
-import ./model { Axis, Model, Recipe, floats, minus, plus, squared }
+import ./model { Axis, Model, Recipe, minus, plus, squared }
+import ./vectors { as_floats, moved }
 
 fn line(length: F64) -> PeriodicBox<1> { PeriodicBox([[length]]) }
 fn slanted() -> PeriodicBox<2> { PeriodicBox([[10.0, 0.0], [5.0, 8.0]]) }
@@ -95,13 +96,13 @@ test "whatever the boxes, a track is of copies in the first, and each step is a 
     plain = changed(recipe.model(), frame.change)
     box = plain.box() else continue
     point = frame.point.map(p => [Int(p[0]), p[1], p[2]])
-    given = point.map(p => floats(p)) else [F64.nan(); 3]
+    given = point.map(p => as_floats(p)) else [F64.nan(); 3]
     if home is some(first) and first != plain {
       expect tracker.follow(box, given) fails :box_changed
     } else if point is some(good) {
       image = tracker.follow(box, given)
-      here = plain.copy_of(good, image.shift)
-      expect image.position == floats(here)
+      here = moved(good, image.shift, plain.edges)
+      expect image.position == as_floats(here)
 
       step = minus(here, last else good)
       expect plain.copies_within(step, squared(step)) == []

@@ -1,5 +1,6 @@
 import skewbox { Displacement, PeriodicBox }
-import ./model { Model, Recipe, Small, floats, minus, squared }
+import ./model { Model, Recipe, Small, minus, squared }
+import ./vectors { as_floats, moved }
 
 test "the nearest copy is across a wall" {
   expect PeriodicBox([[10.0]]).displacement([1.0], [29.5])
@@ -20,13 +21,14 @@ test "the shift leads to the copy, and none is nearer" (recipe: Recipe, p: [i16;
   from: [Int; 3] = [p[0], p[1], p[2]]
   to: [Int; 3] = [q[0], q[1], q[2]]
 
-  found = box.displacement(floats(from, unit), floats(to, unit))
-  vector = minus(plain.copy_of(to, found.shift), from)
-  expect found.vector == floats(vector, unit)
+  found = box.displacement(as_floats(from, unit), as_floats(to, unit))
+  vector = minus(moved(to, found.shift, plain.edges), from)
+  expect found.vector == as_floats(vector, unit)
   expect plain.copies_within(minus(to, from), squared(vector)) == []
 
   // Small whole numbers often tie, so this tries the rules for ties too.
-  expect box.displacement(floats(to, unit), floats(from, unit)).shift == minus([0; 3], found.shift)
+  expect box.displacement(as_floats(to, unit), as_floats(from, unit)).shift
+    == minus([0; 3], found.shift)
   if squared(vector) == squared(minus(to, from)) { expect found.shift == [0, 0, 0] }
 }
 
@@ -109,7 +111,7 @@ test "no copy is nearer in a plane either" (a: [Small; 2], b: [Small; 2], slant:
 
   plain = Model { edges: [first, second, [0, 0, 1]] }
   found = PeriodicBox(edges).displacement([0.0, 0.0], [F64(p[0]), F64(p[1])])
-  vector = plain.copy_of([p[0], p[1], 0], [found.shift[0], found.shift[1], 0])
+  vector = moved([p[0], p[1], 0], [found.shift[0], found.shift[1], 0], plain.edges)
   expect found.vector == [F64(vector[0]), F64(vector[1])]
   expect plain.copies_within(vector, squared(vector)) == []
 }

@@ -1,5 +1,6 @@
 import skewbox { Assembly, Group, Leg, Link, Loop, PeriodicBox, nearest_links, reassemble }
-import ./model { Model, floats, minus, plus }
+import ./model { Model, minus, plus }
+import ./vectors { as_floats, moved }
 
 fn slanted() -> PeriodicBox<2> { PeriodicBox([[10.0, 0.0], [4.0, 8.0]]) }
 
@@ -146,7 +147,8 @@ test "groups match a plain search" (wraps: [[Count; 3]; point_count], plans: Lis
     Link { from: plan.from, to: plan.to, shift }
   })
 
-  Assembly { images, group_of, groups } = reassemble(box, points.map(point => floats(point)), links)
+  Assembly { images, group_of, groups } =
+    reassemble(box, points.map(point => as_floats(point)), links)
   expect groups.map(group => group.members[0]).is_sorted()
   expect groups.sum(group => group.members.size) == point_count
   joined = links.filter(link => plus(images[link.from].shift, link.shift) == images[link.to].shift)
@@ -156,7 +158,7 @@ test "groups match a plain search" (wraps: [[Count; 3]; point_count], plans: Lis
     expect group.members
       == List.filled_by(point_count, i => Int(i)).filter(i => reached[i].size > 0)
     expect (group.extent is :whole) == reached.all(copies => copies.size < 2)
-    expect images[at].position == floats(plain.copy_of(point, images[at].shift))
+    expect images[at].position == as_floats(moved(point, images[at].shift, plain.edges))
     expect images[group.members[0]].shift == [0; 3]
 
     // Even an endless group is in one piece, so the links that are joined reach all of it.

@@ -3,6 +3,7 @@
 
 import random { Rng }
 import skewbox { Link, PeriodicBox, find_links, find_links_by_radii, reassemble }
+import ./vectors { any_vector, as_floats, edges_as_floats, moved }
 
 type Reach = cutoff(Int) | radii(List<Int>)
 
@@ -13,15 +14,6 @@ fn World.reach_between(self, from: Int, to: Int) -> Int {
     :cutoff(cutoff) => cutoff
     :radii(radii) => radii[from] + radii[to]
   }
-}
-
-fn World.moved(self, point: [Int; n], shift: [Int; n]) -> [Int; n] {
-  var sum = point
-  for edge in 0..n {
-    for axis in 0..n { sum[axis] += shift[edge] * @edges[edge][axis] }
-  }
-
-  sum
 }
 
 // In order, lowest first.
@@ -44,7 +36,7 @@ fn World.plain_links(self, most: Int) -> List<Link<n>> {
     for to in from..@points.size {
       for shift in shifts {
         if from == to and (shift.first_where(count => count != 0) else 0) <= 0 { continue }
-        reached = @moved(@points[to], shift)
+        reached = moved(@points[to], shift, @edges)
         var squared = 0
         for axis in 0..n { squared += (reached[axis] - @points[from][axis]).pow(2) }
         if squared <= @reach_between(from, to).pow(2) { links.push(Link { from, to, shift }) }
@@ -55,17 +47,7 @@ fn World.plain_links(self, most: Int) -> List<Link<n>> {
   links
 }
 
-fn as_floats<n>(vector: [Int; n], unit: F64) -> [F64; n] {
-  var point = [0.0; n]
-  for axis in 0..n { point[axis] = F64(vector[axis]) * unit }
-  point
-}
-
-fn World.box(self, unit: F64) -> PeriodicBox<n> {
-  var edges = [[0.0; n]; n]
-  for edge in 0..n { edges[edge] = as_floats(@edges[edge], unit) }
-  PeriodicBox(edges)
-}
+fn World.box(self, unit: F64) -> PeriodicBox<n> { PeriodicBox(edges_as_floats(@edges, unit)) }
 
 fn World.found_links(self, unit: F64, limit: Int) -> List<Link<n>> {
   points = @points.map(point => as_floats(point, unit))
@@ -80,12 +62,6 @@ fn World.groups(self) -> List<(List<Int>, Int)> {
   points = @points.map(point => as_floats(point, 1.0))
   assembly = reassemble(@box(1.0), points, @found_links(1.0, Int.max_value()))
   assembly.groups.map(group => (group.members, group.directions))
-}
-
-fn any_vector<n>(edit rng: Rng, most: Int) -> [Int; n] {
-  var vector = [0; n]
-  for edit x in vector { x = rng.between(-most, most) }
-  vector
 }
 
 // A shift of k moves a point at least k * side / 2 along some axis, so no link's shift has a number
@@ -133,12 +109,15 @@ test "enough points to need a tree have the model's links" {
 fn check_rewriting<n>(edit rng: Rng) {
   world = any_world<n>(edit rng, 8, 5, 12)
   var other = copy world
-  for edit point in other.points { point = world.moved(point, any_vector<n>(edit rng, 5_000)) }
+  for edit point in other.points {
+    point = moved(point, any_vector<n>(edit rng, 5_000), world.edges)
+  }
+
   for _ in 0..4 {
     (edge, along) = (rng.below(n), rng.below(n))
     var shear = [0; n]
     shear[along] = if edge == along { -2 } else { rng.between(-20, 20) }
-    other.edges[edge] = other.moved(other.edges[edge], shear)
+    other.edges[edge] = moved(other.edges[edge], shear, other.edges)
     other.edges.swap(edge, rng.below(n))
   }
 
@@ -149,7 +128,7 @@ fn check_rewriting<n>(edit rng: Rng) {
   expect links.size == world.found_links(1.0, Int.max_value()).size
   expect Set.of(links).size == links.size
   for link in links {
-    var way = other.moved(other.points[link.to], link.shift)
+    var way = moved(other.points[link.to], link.shift, other.edges)
     for axis in 0..n { way[axis] -= other.points[link.from][axis] }
     expect way.sum(x => x * x) <= other.reach_between(link.from, link.to).pow(2)
   }
@@ -166,7 +145,7 @@ test "a link is decided by the last digit, in a box that uses all of a float's" 
   var rng = random.new(seed)
   var world = any_world<3>(edit rng, 1 << 49, 1, 0)
   size = rng.between(1, 1 << rng.below(44))
-  [x, y, z] = world.moved(world.points[0], any_vector<3>(edit rng, 2))
+  [x, y, z] = moved(world.points[0], any_vector<3>(edit rng, 2), world.edges)
 
   // The sides 2, 3 and 6 have a diagonal of 7.
   world.points.push([x + 2 * size, y - 3 * size, z + 6 * size])

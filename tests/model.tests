@@ -2,6 +2,7 @@
 // knows nothing of short edges: it tries every whole vector, and asks whether that reaches a copy.
 
 import skewbox { PeriodicBox }
+import ./vectors { edges_as_floats }
 
 pub type Small = Int where -5 <= it <= 5
 pub type Axis = Int where 0 <= it <= 2
@@ -30,10 +31,6 @@ pub fn Recipe.model(self) -> Model {
   Model { edges }
 }
 
-pub fn floats(v: [Int; 3], unit: F64 = 1.0) -> [F64; 3] {
-  [F64(v[0]) * unit, F64(v[1]) * unit, F64(v[2]) * unit]
-}
-
 pub fn plus(a: [Int; 3], b: [Int; 3]) -> [Int; 3] { [a[0] + b[0], a[1] + b[1], a[2] + b[2]] }
 pub fn minus(a: [Int; 3], b: [Int; 3]) -> [Int; 3] { [a[0] - b[0], a[1] - b[1], a[2] - b[2]] }
 pub fn squared(v: [Int; 3]) -> Int { v.sum(x => x * x) }
@@ -47,19 +44,10 @@ pub fn volume(a: [Int; 3], b: [Int; 3], c: [Int; 3]) -> Int {
 // Returns the real box, or none if it's flat, in which case the package has to refuse it.
 pub fn Model.box(self, unit: F64 = 1.0) -> PeriodicBox<3>? {
   [a, b, c] = @edges
-  given = [floats(a, unit), floats(b, unit), floats(c, unit)]
+  given = edges_as_floats(@edges, unit)
   if volume(a, b, c) != 0 { return PeriodicBox(given) }
   expect PeriodicBox(given) fails :flat
   none
-}
-
-pub fn Model.copy_of(self, point: [Int; 3], shift: [Int; 3]) -> [Int; 3] {
-  var moved = point
-  for edge in 0..3 {
-    for axis in 0..3 { moved[axis] += shift[edge] * @edges[edge][axis] }
-  }
-
-  moved
 }
 
 // Every copy of the point whose squared distance from the origin is under the limit.

@@ -3,27 +3,7 @@
 
 import random { Rng }
 import skewbox { Link, PeriodicBox, link_displacement }
-
-fn any_vector<n>(edit rng: Rng, limit: Int) -> [Int; n] {
-  var vector = [0; n]
-  for edit x in vector { x = rng.between(-limit, limit) }
-  vector
-}
-
-fn moved<n>(point: [Int; n], shift: [Int; n], edges: [[Int; n]; n]) -> [Int; n] {
-  var sum = point
-  for edge in 0..n {
-    for axis in 0..n { sum[axis] += shift[edge] * edges[edge][axis] }
-  }
-
-  sum
-}
-
-fn as_floats<n>(vector: [Int; n], unit: F64) -> [F64; n] {
-  var point = [0.0; n]
-  for axis in 0..n { point[axis] = F64(vector[axis]) * unit }
-  point
-}
+import ./vectors { any_vector, as_floats, edges_as_floats, moved }
 
 // A point that floats can hold, which is anything from no distance to a whole box from this one.
 fn any_point_near<n>(edit rng: Rng, site: [Int; n]) -> [Int; n] {
@@ -37,13 +17,10 @@ fn any_point_near<n>(edit rng: Rng, site: [Int; n]) -> [Int; n] {
 }
 
 fn check_box<n>(edit rng: Rng, unit: F64) {
-  var edges = [[0; n]; n], given = [[0.0; n]; n]
-  for edge in 0..n {
-    edges[edge] = any_vector<n>(edit rng, 1 << 53)
-    given[edge] = as_floats(edges[edge], unit)
-  }
+  var edges = [[0; n]; n]
+  for edit edge in edges { edge = any_vector<n>(edit rng, 1 << 53) }
 
-  box = PeriodicBox(given)
+  box = PeriodicBox(edges_as_floats(edges, unit))
   for short in box.short_edges() {
     expect short.vector == as_floats(moved([0; n], short.shift, edges), unit)
   }

@@ -1,5 +1,6 @@
 import skewbox { Image, PeriodicBox, Tracker, unwrap }
-import ./model { Recipe, floats, minus, squared }
+import ./model { Recipe, minus, squared }
+import ./vectors { as_floats, moved }
 
 test "a track carries on through the walls, and back" {
   track = unwrap(PeriodicBox([[10.0]]), [[8.0], [1.0], [5.0], [9.0], [2.0], [9.0]])
@@ -32,14 +33,14 @@ test "points move by whole shifts, and each step is a shortest one" (
   plain = recipe.model()
   box = plain.box() else return
   points = given.map(p => [Int(p[0]), p[1], p[2]])
-  track = unwrap(box, points.map(point => floats(point)))
+  track = unwrap(box, points.map(point => as_floats(point)))
   expect track.size == points.size
 
   for at, image in track {
-    here = plain.copy_of(points[at], image.shift)
-    expect image.position == floats(here)
+    here = moved(points[at], image.shift, plain.edges)
+    expect image.position == as_floats(here)
     if at == 0 { continue }
-    step = minus(here, plain.copy_of(points[at - 1], track[at - 1].shift))
+    step = minus(here, moved(points[at - 1], track[at - 1].shift, plain.edges))
     expect plain.copies_within(step, squared(step)) == []
   }
 }
