@@ -3,6 +3,7 @@
 
 import random
 import skewbox { PeriodicBox, find_links, find_links_by_radii, reassemble }
+import ./common { grid, timed, upright_box }
 
 const side = 100
 const count = side * side * side
@@ -15,29 +16,17 @@ const cutoff = 1.4202
 const slanted = [[100.0, 0.0, 0.0], [700.0, 100.0, 0.0], [-300.0, 50_000.0, 100.0]]
 
 fn main() {
-  sheared = PeriodicBox(slanted)
-  timed("a liquid in a cube", () => has_a_dozen_each(cube(100.0), liquid(0)))
+  (cube, vast, sheared) = (upright_box([100.0; 3]), upright_box([1e9; 3]), PeriodicBox(slanted))
+  timed("a liquid in a cube", () => has_a_dozen_each(cube, liquid(0)))
   timed("a sheared and drifted liquid", () => has_a_dozen_each(sheared, liquid(5_000)))
-  timed("a droplet in a cube of 1e9", () => has_a_dozen_each(cube(1e9), liquid(0)))
+  timed("a droplet in a cube of 1e9", () => has_a_dozen_each(vast, liquid(0)))
   timed("a liquid of mixed radii, with one giant", () => mixture(sheared))
   timed("an endless crystal, reassembled", () => is_one_group(sheared, 3_000_000, 3))
-  timed("a whole crystal, reassembled", () => is_one_group(cube(1e9), 2_970_000, 0))
+  timed("a whole crystal, reassembled", () => is_one_group(vast, 2_970_000, 0))
   timed("a thousand points with a long reach", () => has_ten_million_links())
-  timed("refusing a crystal's every pair", () => is_refused(cube(1e9), crystal(), 1_000.0))
-  timed("refusing a droplet in its vapor", () => is_refused(cube(1e9), with_vapor(), 1_000.0))
+  timed("refusing a crystal's every pair", () => is_refused(vast, grid(side, side), 1_000.0))
+  timed("refusing a droplet in its vapor", () => is_refused(vast, with_vapor(), 1_000.0))
   timed("refusing one point's copies", () => is_refused(sheared, [[0.0; 3]], 25_000.0))
-}
-
-fn timed<E>(job: Str, is_right: fn() -> Bool fails E) fails E {
-  if not Env.args().all(word => job.contains(word)) { return }
-
-  start = Clock.monotonic()
-  if not is_right() { panic("the next job's answer was wrong") }
-  Console.print("{job}: {(Clock.monotonic() - start).ms()} ms")
-}
-
-fn cube(length: F64) -> PeriodicBox<3> {
-  PeriodicBox([[length, 0.0, 0.0], [0.0, length, 0.0], [0.0, 0.0, length]])
 }
 
 // Random points, which have each drifted by up to this many boxes along each axis.
@@ -50,10 +39,6 @@ fn liquid(drift: Int) -> List<[F64; 3]> {
   }
 
   points
-}
-
-fn crystal() -> List<[F64; 3]> {
-  List.filled_by(count, at => [F64(at % side), F64(at / side % side), F64(at / side / side)])
 }
 
 // Each point of the vapor is within 1,000 of the droplet along each axis, but out of its reach.
@@ -76,7 +61,7 @@ fn mixture(box: PeriodicBox<3>) -> Bool {
 }
 
 fn is_one_group(box: PeriodicBox<3>, link_count: Int, directions: Int) -> Bool {
-  points = crystal()
+  points = grid(side, side)
   links = find_links(box, points, 1.25, 3_000_000)
   groups = reassemble(box, points, links).groups
   links.size == link_count
@@ -86,8 +71,8 @@ fn is_one_group(box: PeriodicBox<3>, link_count: Int, directions: Int) -> Bool {
 }
 
 fn has_ten_million_links() -> Bool {
-  points = crystal().filter(point => point.all(x => x < 10.0))
-  find_links(cube(10.0), points, 16.8, limit).size == 9_966_000
+  points = grid(10, 10)
+  find_links(upright_box([10.0; 3]), points, 16.8, limit).size == 9_966_000
 }
 
 fn is_refused(box: PeriodicBox<3>, points: [[F64; 3]], reach: F64) -> Bool {

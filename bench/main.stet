@@ -2,6 +2,7 @@
 
 import random
 import skewbox { Link, PeriodicBox, nearest_links, reassemble, unwrap }
+import ./common { grid, timed }
 
 const side = 100
 const count = side * side * side
@@ -17,12 +18,6 @@ fn main() {
   timed("a track of 1,000,000 points", () => track(box))
   timed("a crystal of 1,000,000 points and 3,000,000 links", () => crystal(box))
   timed("a loop of 1,000,000 links", () => long_loop(box))
-}
-
-fn timed<E>(job: Str, is_right: fn() -> Bool fails E) fails E {
-  start = Clock.monotonic()
-  if not is_right() { panic("the next job's answer was wrong") }
-  Console.print("{job}: {(Clock.monotonic() - start).ms()} ms")
 }
 
 fn awkward_box(slant: F64) -> PeriodicBox<3> {
@@ -66,8 +61,7 @@ fn track(box: PeriodicBox<3>) -> Bool {
 }
 
 fn crystal(box: PeriodicBox<3>) -> Bool {
-  points =
-    List.filled_by(count, at => [F64(at % side), F64(at / side % side), F64(at / side / side)])
+  points = grid(side, side)
   var pairs = List<(Int, Int)>()
   for at in 0..count {
     for stride in [1, side, side * side] {

@@ -2,33 +2,27 @@
 // number of points and the limit, and panics if the answer is wrong.
 
 import random
-import skewbox { PeriodicBox, find_links_by_radii }
+import skewbox { PeriodicBox }
+import ./common { count_links, grid, upright_box }
 
 // A list of links has just doubled its room when it reaches this size.
 const past_doubling = (1 << 23) + 1
 
 fn main() {
   [job] = Env.args() else panic("name one job")
-  (line, needle) = (PeriodicBox([[1.0]]), brick(1.0, 1e9))
+  (line, needle) = (upright_box([1.0]), upright_box([1.0, 1e9, 1e9]))
+  (small_cube, large_cube) = (upright_box([10.0; 3]), upright_box([100.0; 3]))
   match job {
-    "dense" => search(brick(10.0, 10.0), grid(10), 8.4, 10_000_000, 9_966_000)
-    "dense-refused" => search(brick(10.0, 10.0), grid(10), 8.4, past_doubling, none)
+    "dense" => search(small_cube, grid(10, 10), 8.4, 10_000_000, 9_966_000)
+    "dense-refused" => search(small_cube, grid(10, 10), 8.4, past_doubling, none)
     "line" => search(line, [[0.0]], 2e6, 4_000_000, 4_000_000)
     "needle" => search(needle, [[0.0; 3]], 2e6, 4_000_000, 4_000_000)
     "needle-refused" => search(needle, [[0.0; 3]], 6e6, 4_000_000, none)
-    "small" => search(brick(10.0, 10.0), grid(10), 2.0, 128_000, 128_000)
-    "crystal" => search(brick(100.0, 100.0), grid(100), 0.5, 3_000_000, 3_000_000)
-    "gas" => search(brick(100.0, 100.0), gas((1 << 20) + 1), 1e-6, 0, 0)
+    "small" => search(small_cube, grid(10, 10), 2.0, 128_000, 128_000)
+    "crystal" => search(large_cube, grid(100, 100), 0.5, 3_000_000, 3_000_000)
+    "gas" => search(large_cube, gas((1 << 20) + 1), 1e-6, 0, 0)
     else => panic("there's no such job")
   }
-}
-
-fn brick(length: F64, width: F64) -> PeriodicBox<3> {
-  PeriodicBox([[length, 0.0, 0.0], [0.0, width, 0.0], [0.0, 0.0, width]])
-}
-
-fn grid(side: Int) -> List<[F64; 3]> {
-  List.filled_by(side.pow(3), at => [F64(at % side), F64(at / side % side), F64(at / side / side)])
 }
 
 // Points that use all of a float's digits, and are many boxes out.
@@ -40,7 +34,6 @@ fn gas(count: Size) -> List<[F64; 3]> {
 // `expected` is the number of links, or none for a refusal.
 fn search<n>(box: PeriodicBox<n>, points: [[F64; n]], radius: F64, limit: Int, expected: Int?) {
   radii = points.map(_ => radius)
-  found: Int? = find_links_by_radii(box, points, radii, limit).size catch :too_many { none }
-  if found != expected { panic("the answer was wrong") }
+  if count_links(box, points, radii, limit) != expected { panic("the answer was wrong") }
   Console.print("{points.size} {limit}")
 }
