@@ -227,7 +227,7 @@ pub fn reassemble<n>(box: PeriodicBox<n>, points: [[F64; n]], links: [Link<n>]) 
     images.push(box.image(points[at], node.shift))
   }
 
-  found = groups.of_forest(grown, links)
+  found = groups.classify(grown, links)
   prove every number, group in found {
     group.members.size > 0 and group.members[0] == grown.roots[number]
   }

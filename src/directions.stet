@@ -3,8 +3,9 @@
 // Each link makes a loop with its group's tree. Every other loop's total is a sum of theirs, so
 // those are the only ones that have to be looked at.
 
-import ./exact { SpecVector, shift_of }
+import ./exact { SpecVector }
 import ./forest { Forest }
+import ./gaps { gap_of, spec_gap }
 import ./links { Leg, Link, Route, is_walk, total_along }
 import ./span { Span, Total, are_independent, is_spanned }
 
@@ -47,13 +48,13 @@ pub spec fn is_exact<n>(count: Int, group: Int, group_of: [Size], links: [Link<n
     }
 }
 
-pub fn of_forest<n>(grown: Forest<n>, links: [Link<n>]) -> List<Int> {
+pub fn count_by_group<n>(grown: Forest<n>, links: [Link<n>]) -> List<Int> {
   proved require grown.spans(links)
   claim result.size == grown.roots.size
   claim every group, count in result { is_exact(count, group, grown.group_of(), links) }
   claim every group, count in result {
     (count == 0) == every link in links {
-      if grown.nodes[link.from].group == group { gap_of(link, grown).is_zero() }
+      if grown.nodes[link.from].group == group { spec_gap(link, grown).is_zero() }
     }
   }
 
@@ -67,28 +68,15 @@ pub fn of_forest<n>(grown: Forest<n>, links: [Link<n>]) -> List<Int> {
   spans.map(found => found.directions())
 }
 
-// The total of the loop that a link makes with its tree.
-pub spec fn gap_of<n>(link: Link<n>, grown: Forest<n>) -> SpecVector {
-  shift_at(link.from, grown).plus(shift_of(link.shift)).minus(shift_at(link.to, grown))
-}
-
-spec fn shift_at<n>(point: Int, grown: Forest<n>) -> SpecVector {
-  if grown.nodes.get(point) is some(node) { shift_of(node.shift) } else { shift_of([]) }
-}
-
-spec fn is_in<n>(group: Int, point: Int, grown: Forest<n>) -> Bool {
-  0 <= point < grown.nodes.size and grown.nodes[point].group == group
-}
-
 // Whether these are gaps of the group's links, to which no other adds a direction.
 spec fn is_basis<n>(basis: [SpecVector], group: Int, grown: Forest<n>, links: [Link<n>]) -> Bool {
   (every gap in basis {
     any link in links {
-      is_in(group, link.from, grown) and gap_of(link, grown) == gap
+      grown.is_in_group(link.from, group) and spec_gap(link, grown) == gap
     }
   })
     and every link in links {
-      if is_in(group, link.from, grown) { is_spanned(gap_of(link, grown), basis) }
+      if grown.is_in_group(link.from, group) { is_spanned(spec_gap(link, grown), basis) }
     }
 }
 
@@ -100,20 +88,8 @@ fn spans_of<n>(grown: Forest<n>, links: [Link<n>]) -> List<Span> {
   for at, link in links {
     invariant every group, found in spans { is_basis(found.basis(), group, grown, links[..at]) }
 
-    spans[grown.nodes[link.from].group].add(total_around(link, grown))
+    spans[grown.nodes[link.from].group].add(gap_of(link, grown))
   }
 
   spans
-}
-
-fn total_around<n>(link: Link<n>, grown: Forest<n>) -> Total {
-  claim result.value() == gap_of(link, grown)
-
-  var total = [i128(0); 3]
-  for edge in 0..n {
-    reached = i128(grown.nodes[link.from].shift[edge]) + link.shift[edge]
-    total[edge] = reached - grown.nodes[link.to].shift[edge]
-  }
-
-  Total { x: total[0], y: total[1], z: total[2] }
 }

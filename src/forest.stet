@@ -1,6 +1,7 @@
 // Spreads out along the links from the first point of each group, and shifts each point that it
 // reaches so as to join the link that it came by.
 
+import ./exact { SpecVector, shift_of }
 import ./links { Leg, Link, Route, are_among, are_connected, is_joined_walk }
 import ./shifts
 
@@ -216,6 +217,14 @@ fn Node.after(self, leg: Leg, links: [Link<n>]) -> Node<n> {
 
 pub spec fn Forest.shifts(self) -> [[Int; n]] { @nodes.map(node => node.shift) }
 pub spec fn Forest.group_of(self) -> [Size] { @nodes.map(node => node.group) }
+
+pub spec fn Forest.shift_at(self, point: Int) -> SpecVector {
+  if @nodes.get(point) is some(node) { shift_of(node.shift) } else { shift_of([]) }
+}
+
+pub spec fn Forest.is_in_group(self, point: Int, group: Int) -> Bool {
+  0 <= point < @nodes.size and @nodes[point].group == group
+}
 
 // Returns the legs by which a point was reached from its group's root.
 spec fn route_to<n>(grown: Forest<n>, links: [Link<n>], point: Int) -> Route {

@@ -2,6 +2,7 @@
 
 import ./directions
 import ./forest { Forest, Node }
+import ./gaps { gap_of }
 import ./links { Leg, Link, is_walk, total_along }
 import ./problem { Problem }
 
@@ -24,16 +25,6 @@ pub spec fn Loop.is_endless(self, links: [Link<n>]) -> Bool {
 
 pub spec fn Loop.start(self, links: [Link<n>]) -> Int {
   if @legs.size > 0 and @legs[0].link < links.size { @legs[0].start(links) } else { -1 }
-}
-
-spec fn is_joined<n>(link: Link<n>, grown: Forest<n>) -> Bool {
-  grown.nodes.get(link.from) is some(from)
-    and grown.nodes.get(link.to) is some(to)
-    and every edge in 0..n { from.shift[edge] + link.shift[edge] == to.shift[edge] }
-}
-
-spec fn is_in_group<n>(point: Int, group: Int, grown: Forest<n>) -> Bool {
-  0 <= point < grown.nodes.size and grown.nodes[point].group == group
 }
 
 // Whether these are exactly the points of a group, in order.
@@ -60,15 +51,15 @@ spec fn are_justified<n>(
   every number, group in found {
     match group.extent {
       :whole => every link in checked {
-        if is_in_group(link.from, number, grown) { is_joined(link, grown) }
+        if grown.is_in_group(link.from, number) { link.is_joined(grown.shifts()) }
       }
       :endless(reason) =>
-        reason.is_endless(links) and is_in_group(reason.start(links), number, grown)
+        reason.is_endless(links) and grown.is_in_group(reason.start(links), number)
     }
   }
 }
 
-pub fn of_forest<n>(grown: Forest<n>, links: [Link<n>]) -> List<Group<n>> {
+pub fn classify<n>(grown: Forest<n>, links: [Link<n>]) -> List<Group<n>> {
   proved require grown.spans(links)
   claim if succeeds {
     result.size == grown.roots.size and are_justified(result, links, grown, links)
@@ -92,7 +83,7 @@ pub fn of_forest<n>(grown: Forest<n>, links: [Link<n>]) -> List<Group<n>> {
     members[node.group].push(point)
   }
 
-  counts = directions.of_forest(grown, links)
+  counts = directions.count_by_group(grown, links)
   var found = List.filled_by(members.size, number => {
     Group<n> { members: members[number], extent: :whole, directions: counts[number] }
   })
@@ -120,15 +111,16 @@ fn loop_through<n>(at: Size, grown: Forest<n>, links: [Link<n>]) -> Loop<n>? {
   claim if succeeds {
     if result is some(reason) {
       reason.is_endless(links)
-        and not is_joined(links[at], grown)
-        and is_in_group(reason.start(links), grown.nodes[links[at].from].group, grown)
+        and not links[at].is_joined(grown.shifts())
+        and grown.is_in_group(reason.start(links), grown.nodes[links[at].from].group)
     } else {
-      is_joined(links[at], grown)
+      links[at].is_joined(grown.shifts())
     }
   }
 
-  shift = gap(links[at], grown)
-  if shift == [0; n] { return none }
+  gap = gap_of(links[at], grown)
+  if gap.is_zero() { return none }
+  shift = gap.to_shift<n>() else fail Problem.too_far
 
   spec group = grown.nodes[links[at].from].group
 
@@ -137,7 +129,7 @@ fn loop_through<n>(at: Size, grown: Forest<n>, links: [Link<n>]) -> Loop<n>? {
   legs.push_back(Leg { link: at, is_forward: true })
   while start != end {
     invariant is_walk(legs.items(), start, end, links)
-    invariant is_in_group(start, group, grown) and is_in_group(end, group, grown)
+    invariant grown.is_in_group(start, group) and grown.is_in_group(end, group)
     invariant every edge in 0..n {
       total_along(edge, legs.items(), links)
         == shift[edge] + grown.nodes[end].shift[edge] - grown.nodes[start].shift[edge]
@@ -157,22 +149,4 @@ fn loop_through<n>(at: Size, grown: Forest<n>, links: [Link<n>]) -> Loop<n>? {
   }
 
   Loop { legs: legs.map(leg => leg), shift }
-}
-
-// How far the copy that a link reaches is from the one that the tree chose.
-fn gap<n>(link: Link<n>, grown: Forest<n>) -> [Int; n] {
-  claim if succeeds {
-    every edge in 0..n {
-      result[edge]
-        == grown.nodes[link.from].shift[edge] + link.shift[edge] - grown.nodes[link.to].shift[edge]
-    }
-  }
-
-  var shift = [0; n]
-  for edge in 0..n {
-    reached = i128(grown.nodes[link.from].shift[edge]) + link.shift[edge]
-    shift[edge] = Int.of(reached - grown.nodes[link.to].shift[edge]) else fail Problem.too_far
-  }
-
-  shift
 }

@@ -2,11 +2,19 @@
 
 import big { Integer }
 import ./exact { Basis, SpecBasis, SpecVector, Vector }
+import ./padding { leading }
 
 // The total shift of a loop, which may not fit in an Int.
 pub data Total { x: i128, y: i128, z: i128 }
 
 pub spec fn Total.value(self) -> SpecVector { SpecVector { x: @x, y: @y, z: @z } }
+
+pub fn Total.is_zero(self) -> Bool { @x == 0 and @y == 0 and @z == 0 }
+
+// Returns its first n numbers, or none if any number doesn't fit in an Int.
+pub fn Total.to_shift<n>(self) -> [Int; n]? {
+  leading<Int, n>([try Int.of(@x), try Int.of(@y), try Int.of(@z)])
+}
 
 // Whether these vectors have a length, an area or a volume, according to their number.
 pub spec fn are_independent(vectors: [SpecVector]) -> Bool {
@@ -50,7 +58,7 @@ fn Span.holds(self, total: Total) -> Bool {
   claim result == is_spanned(total.value(), @basis())
 
   // Almost every total is one of these, which need no big integers.
-  if total == (Total { x: 0, y: 0, z: 0 }) or @totals.has(total) { return true }
+  if total.is_zero() or @totals.has(total) { return true }
   match @totals {
     [] => false
     [a] => widened(a).cross(widened(total)).is_zero()

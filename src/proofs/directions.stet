@@ -11,7 +11,7 @@ spec fn gap_after<n>(
   grown: Forest<n>,
   links: [Link<n>],
 ) -> SpecVector {
-  shift_at(from, grown).plus(total_of(legs, links)).minus(shift_at(to, grown))
+  grown.shift_at(from).plus(total_of(legs, links)).minus(grown.shift_at(to))
 }
 
 // Extends a walk along the tree until both of its ends are at the root.
@@ -24,7 +24,7 @@ spec fn closed<n>(
   links: [Link<n>],
 ) -> Route {
   require grown.spans(links), is_walk(legs, from, to, links)
-  require is_in(group, from, grown), is_in(group, to, grown)
+  require grown.is_in_group(from, group), grown.is_in_group(to, group)
   claim is_loop_in(group, result.legs, grown.group_of(), links)
   claim total_of(result.legs, links) == gap_after(legs, from, to, grown, links)
   decreases grown.nodes[from].depth + grown.nodes[to].depth
@@ -43,7 +43,7 @@ spec fn loops_for<n>(gaps: [SpecVector], group: Int, grown: Forest<n>, links: [L
   require grown.spans(links), links.size <= 1 << 48
   require every gap in gaps {
     any link in links {
-      is_in(group, link.from, grown) and gap_of(link, grown) == gap
+      grown.is_in_group(link.from, group) and spec_gap(link, grown) == gap
     }
   }
 
@@ -56,8 +56,9 @@ spec fn loops_for<n>(gaps: [SpecVector], group: Int, grown: Forest<n>, links: [L
   decreases gaps.size
 
   gap = gaps.last() else return Loops { routes: [] }
-  at = links.find_where(link => is_in(group, link.from, grown) and gap_of(link, grown) == gap)
-    else 0
+  at = links.find_where(
+    link => grown.is_in_group(link.from, group) and spec_gap(link, grown) == gap
+  ) else 0
   route =
     closed([Leg { link: at, is_forward: true }], links[at].from, links[at].to, group, grown, links)
   Loops { routes: loops_for(gaps[..gaps.size - 1], group, grown, links).routes + [route] }
@@ -73,8 +74,8 @@ proof fn walks_are_spanned<n>(
   links: [Link<n>],
 ) {
   require grown.spans(links), is_basis(basis, group, grown, links)
-  require is_walk(legs, from, to, links), is_in(group, from, grown)
-  claim is_in(group, to, grown) and is_spanned(gap_after(legs, from, to, grown, links), basis)
+  require is_walk(legs, from, to, links), grown.is_in_group(from, group)
+  claim grown.is_in_group(to, group) and is_spanned(gap_after(legs, from, to, grown, links), basis)
   decreases legs.size
 
   (earlier, last) = (legs[..legs.size - 1], legs[legs.size - 1])
@@ -83,7 +84,7 @@ proof fn walks_are_spanned<n>(
     walks_are_spanned(earlier, from, last.start(links), basis, group, grown, links)
   }
 
-  (gap, sign) = (gap_of(links[last.link], grown), if last.is_forward { 1 } else { -1 })
+  (gap, sign) = (spec_gap(links[last.link], grown), if last.is_forward { 1 } else { -1 })
   prove gap_after(legs, from, to, grown, links) == before.plus(gap.times(sign))
   span.sums_are_spanned(before, gap, sign, basis)
 }
