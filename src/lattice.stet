@@ -74,39 +74,37 @@ pub fn Lattice.displacement(self, from: [F64; 3], to: [F64; 3]) -> Displacement<
     fails :not_finite
   }
 
-  floats.check_finite(from)
-  floats.check_finite(to)
-  (places, scale) = @units_for(max(floats.places_for(from), floats.places_for(to)))
-  offset = floats.to_units(to, places).plus(floats.to_units(from, places).negated())
+  Pair { offset, places, scale } = @measure(from, to)
   finer = @superbase.magnified(scale)
   found = finer.nearest_copy(offset)
-  prove offset.value().times(unit(places)) == offset_between(from, to)
   prove finer.edges.times(unit(places)) == @value()
   proof exact.scaling_keeps_nearest(finer.edges, offset.value(), found.shift.value(), unit(places))
   rounded(found, places)
 }
 
-pub fn Lattice.shifted(self, point: [F64; 3], shift: [Int; 3]) -> [F64; 3] {
-  @vector_to_copy([0.0; 3], point, shift)
-}
-
-pub fn Lattice.vector_to_copy(self, from: [F64; 3], to: [F64; 3], shift: [Int; 3]) -> [F64; 3] {
-  floats.check_finite(from)
-  floats.check_finite(to)
-  (places, scale) = @units_for(max(floats.places_for(from), floats.places_for(to)))
-  offset = floats.to_units(to, places).plus(floats.to_units(from, places).negated())
+pub fn Lattice.exact_vector(self, from: [F64; 3], to: [F64; 3], shift: [Int; 3]) -> [F64; 3] {
+  Pair { offset, places, scale } = @measure(from, to)
   travel = @edges.travel(Vector(shift[0], shift[1], shift[2])).times(scale)
   floats.from_units(offset.plus(travel), places)
 }
 
-// Points may need finer units than the edges do. Returns enough places for both, and how many of
-// those units make one of the edges'.
-fn Lattice.units_for(self, point_places: Places) -> (Places, Integer) {
-  claim result.1.value() * unit(result.0) == unit(@places)
+// The offset from one point to another, in units of 2^-places. Points may need finer units than the
+// edges do, and `scale` of theirs make one of the edges'.
+data Pair { offset: Vector, places: Places, scale: Integer }
 
-  places = max(@places, point_places)
+fn Lattice.measure(self, from: [F64; 3], to: [F64; 3]) -> Pair {
+  claim if are_finite(from) and are_finite(to) { succeeds } else { fails :not_finite }
+  claim if succeeds {
+    result.offset.value().times(unit(result.places)) == offset_between(from, to)
+      and result.scale.value() * unit(result.places) == unit(@places)
+  }
+
+  floats.check_finite(from)
+  floats.check_finite(to)
+  places = max(@places, max(floats.places_for(from), floats.places_for(to)))
   proof big.exponents_add(2, places - @places, floats.max_places - places)
-  (places, Integer.from_int(1).shl(places - @places))
+  offset = floats.to_units(to, places).minus(floats.to_units(from, places))
+  Pair { offset, places, scale: Integer.from_int(1).shl(places - @places) }
 }
 
 fn rounded(found: Hop, places: Places) -> Displacement<3> {

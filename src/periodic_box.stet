@@ -102,7 +102,7 @@ fn PeriodicBox.quick_displacement(self, from: [F64; n], to: [F64; n]) -> Displac
   found = try @shortcut?.displacement(start, end)
   way = trimmed<n>(found)
   if not has_lost_digits(found.vector, start, end) { return way }
-  Displacement { ..way, vector: try @vector_to_copy(from, to, way.shift) }
+  Displacement { ..way, vector: try @quick_vector(from, to, way.shift) }
 }
 
 fn PeriodicBox.exact_displacement(self, from: [F64; n], to: [F64; n]) -> Displacement<n> {
@@ -133,10 +133,7 @@ pub fn PeriodicBox.image(self, point: [F64; n], shift: [Int; n]) -> Image<n> fai
   claim if succeeds { result.shift == shift }
   claim succeeds or fails :not_finite or fails :too_far
 
-  position = @vector_to_copy([0.0; n], point, shift)
-    else leading<F64, n>(@lattice.shifted(padded(point, 0.0), padded(shift, 0)))
-
-  Image { position, shift }
+  Image { position: @vector_to_copy([0.0; n], point, shift), shift }
 }
 
 // Returns the way from `from` to the copy of `to` that a shift leads to, rounded once.
@@ -149,11 +146,7 @@ pub fn way_to_copy<n>(
   claim if succeeds { result.shift == shift }
   claim succeeds or fails :not_finite or fails :too_far
 
-  vector = box.vector_to_copy(from, to, shift) else leading<F64, n>(
-    box.lattice.vector_to_copy(padded(from, 0.0), padded(to, 0.0), padded(shift, 0))
-  )
-
-  Displacement { vector, shift }
+  Displacement { vector: box.vector_to_copy(from, to, shift), shift }
 }
 
 // Whether this is what `image` gives for the point, at the shift that it names.
@@ -176,9 +169,20 @@ pub spec fn PeriodicBox.is_step(
     and every edge in 0..n { after[edge] == before[edge] + way.shift[edge] }
 }
 
-// Returns the vector from `from` to a copy of `to`, rounded once, or none if the shift or any term
-// is beyond a float's range.
-fn PeriodicBox.vector_to_copy(self, from: [F64; n], to: [F64; n], shift: [Int; n]) -> [F64; n]? {
+// Returns the vector from `from` to a copy of `to`, rounded once.
+inline fn PeriodicBox.vector_to_copy(
+  self,
+  from: [F64; n],
+  to: [F64; n],
+  shift: [Int; n],
+) -> [F64; n] {
+  @quick_vector(from, to, shift) else leading<F64, n>(
+    @lattice.exact_vector(padded(from, 0.0), padded(to, 0.0), padded(shift, 0))
+  )
+}
+
+// The same without big integers, or none if the shift or any term is beyond a float's range.
+fn PeriodicBox.quick_vector(self, from: [F64; n], to: [F64; n], shift: [Int; n]) -> [F64; n]? {
   if not shift.all(count => -max_float_count <= count <= max_float_count) { return none }
 
   var vector = [0.0; n]

@@ -14,7 +14,8 @@ test "a copy's position in floats is the exact one, at any scale" {
 
   [a, b, c, point] = vectors
   box = PeriodicBox([a, b, c])
-  expect box.vector_to_copy([0.0; 3], point, shift) == box.lattice.shifted(point, shift)
+  expect box.quick_vector([0.0; 3], point, shift)
+    == box.lattice.exact_vector([0.0; 3], point, shift)
 }
 
 fn any_point<n>(edit rng: Rng, size: F64) -> [F64; n] {
