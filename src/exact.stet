@@ -270,10 +270,12 @@ pub proof fn scaling_keeps_nearest(
   prove every other: SpecVector {
     scale * scale * least <= edges.times(scale).distance_squared(offset.times(scale), other)
   } by {
+    // Every other distance grows by the same factor.
     distance_scales(edges, offset, other, scale)
     scaling_keeps_order(least, edges.distance_squared(offset, other), scale)
   }
 
+  // The point as it was given still wins any tie.
   scaling_keeps_order(offset.length_squared(), least, scale)
 }
 

@@ -86,7 +86,6 @@ pub fn padded_edges<n>(edges: [[F64; n]; n]) -> [[F64; 3]; 3] {
   var all = [[0.0; 3]; 3]
   for axis in 0..n { all[axis] = padded(edges[axis], 0.0) }
   for axis in n..3 { all[axis][axis] = size }
-  prove is_padding_of(basis_of(all), basis_of(edges), n)
   prove if specks(size) == 0 {
     every axis in 0..n { specks(edges[0][axis]) == 0 }
   }

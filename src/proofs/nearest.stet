@@ -93,6 +93,7 @@ proof fn sorted_counts_grow(p: Products, i: Int, j: Int, k: Int, l: Int) {
   product_is_not_negative(k - l, p.a + p.b + p.c + p.ad + p.bd + p.cd)
 
   // Those count each pair's gap once, where the growth has its square.
+  // There's one term for each of the six pairs.
   square_outgrows(p.ab, i - j)
   square_outgrows(p.ac, i - k)
   square_outgrows(p.ad, i - l)
